@@ -1,0 +1,154 @@
+// A file of checksummed pages. Changed pages stay in memory until the journal writes them.
+import crc
+import hint
+import io
+
+pub const page_size = 4096
+pub const usable_size = page_size - 4  // The checksum comes last.
+
+// A state's id is 32 bits and counts units of four bytes, so it reaches 16 GiB.
+pub const max_pages = 1 << 22
+const default_cache_pages = 1 << 16
+
+// Page 0 is the header. It starts with these, and the pager's user has the rest.
+const magic = "WRDGRPH1"
+const page_count_at = 8
+const revision_at = 12
+pub const user_header_at = 20
+
+pub data Damaged { problem: Text }
+pub data TooLarge {}
+
+// `bytes` is empty while the page isn't in memory.
+type Page { bytes: List<u8> = [], is_changed: Bool = false }
+
+pub type Pager {
+  file: io.File?,
+  pub readonly saved_page_count: Size,
+  pages: List<Page>,
+  loaded: Deque<Size> = Deque(),  // pages that were read from the file, oldest first
+  cache_pages: Size = default_cache_pages,
+}
+
+// The sum starts from the page's number, so that a page in the wrong place is caught too.
+fn checksum(number: Size, bytes: [u8]) -> u32 { crc.crc32c(u32(number), bytes[..usable_size]) }
+
+pub fn is_intact(number: Size, bytes: [u8]) -> Bool {
+  bytes.size == page_size and bytes.load_le32(usable_size) == checksum(number, bytes)
+}
+
+// Returns what the file has for this page, without checking it.
+pub fn read_page(file: io.File, number: Size) -> List<u8> {
+  file.read_exact(number * page_size, page_size)
+    else fail Damaged { problem: "page {number} is missing" }
+}
+
+// Returns a pager that has just a header, and no file yet.
+pub fn Pager.new() -> Pager {
+  var header = List.filled(page_size, u8(0))
+  header[..magic.size].copy_from(magic)
+  Pager { file: none, saved_page_count: 0, pages: [Page { bytes: header, is_changed: true }] }
+}
+
+// Keeps at most `cache_pages` unchanged pages in memory.
+pub fn Pager.open(take file: io.File, cache_pages: Size = default_cache_pages) -> Pager {
+  header = read_page(file, 0)
+  if not header.starts_with(magic) { fail Damaged { problem: "it isn't a word graph file" } }
+  if not is_intact(0, header) { fail Damaged { problem: "page 0 fails its checksum" } }
+
+  count = Int(header.load_le32(page_count_at))
+  if count > max_pages or file.size() != count * page_size {
+    fail Damaged { problem: "its size isn't the {count} pages that its header gives" }
+  }
+
+  Pager { file, saved_page_count: count, pages: List.filled(count, Page {}), cache_pages }
+}
+
+pub fn Pager.page_count(self) -> Size { @pages.size }
+
+pub fn Pager.is_changed(self) -> Bool { @pages.any(page => page.is_changed) }
+
+fn Pager.load(edit self, number: Size) {
+  if number >= @pages.size { fail Damaged { problem: "a link leads past the last page" } }
+  if @pages[number].bytes.is_empty() { @fetch(number) }
+}
+
+fn Pager.fetch(edit self, number: Size) {
+  hint.no_inline()
+  bytes = read_page(@file else panic("without a file, every page is in memory"), number)
+  if not is_intact(number, bytes) { fail Damaged { problem: "page {number} fails its checksum" } }
+
+  if @loaded.size >= @cache_pages and @loaded.pop_front() is some(oldest) {
+    if not @pages[oldest].is_changed { @pages[oldest] = Page {} }
+  }
+
+  @pages[number].bytes = bytes
+  @loaded.push_back(number)
+}
+
+// Calls `f` with the bytes from this address to the end of its page, which are at least `size`.
+pub fn Pager.view<T: Owned>(edit self, address: Size, size: Size, f: fn([u8]) -> T) -> T {
+  (number, offset) = (address / page_size, address % page_size)
+  @load(number)
+  if offset + size > usable_size { fail Damaged { problem: "a record runs off page {number}" } }
+  f(@pages[number].bytes[offset..usable_size])
+}
+
+pub fn Pager.write(edit self, address: Size, bytes: [u8]) {
+  @view(address, bytes.size, _ => {})  // This loads the page, and checks that the bytes fit.
+  offset = address % page_size
+  edit page = @pages[address / page_size]
+  page.bytes[offset..offset + bytes.size].copy_from(bytes)
+  page.is_changed = true
+}
+
+pub fn Pager.get32(edit self, address: Size) -> u32 {
+  @view(address, 4, bytes => bytes.load_le32(0))
+}
+
+pub fn Pager.set32(edit self, address: Size, value: u32) { @write(address, value.le_bytes()) }
+
+pub fn Pager.get64(edit self, address: Size) -> u64 {
+  @view(address, 8, bytes => bytes.load_le64(0))
+}
+
+pub fn Pager.set64(edit self, address: Size, value: u64) { @write(address, value.le_bytes()) }
+
+// Adds a page of zeros, and returns its number.
+pub fn Pager.add_page(edit self) -> Size {
+  if @pages.size >= max_pages { fail TooLarge {} }
+  @pages.push(Page { bytes: List.filled(page_size, u8(0)), is_changed: true })
+  @pages.size - 1
+}
+
+// Brings the header and the checksums up to date, and returns the changed pages' numbers in order.
+// The header is always among them, and its revision tells it from that of any earlier commit.
+pub fn Pager.seal(edit self) -> List<Size> {
+  @set32(page_count_at, u32(@pages.size))
+  @set64(revision_at, @get64(revision_at) +% 1)
+
+  var changed = List<Size>()
+  for number, edit page in @pages {
+    if not page.is_changed { continue }
+    page.bytes.store_le32(usable_size, checksum(number, page.bytes))
+    changed.push(number)
+  }
+
+  changed
+}
+
+// Returns a whole page that `seal` has listed.
+pub fn Pager.sealed_page(self, number: Size) -> [u8] {
+  require number < @pages.size and @pages[number].is_changed
+
+  @pages[number].bytes
+}
+
+// Returns all the bytes of the file for a pager from `new`.
+pub fn Pager.into_bytes(take self) -> List<u8> {
+  require @saved_page_count == 0
+
+  var bytes = List<u8>()
+  for number in @seal() { bytes.extend(@sealed_page(number)) }
+  bytes
+}
