@@ -1,0 +1,106 @@
+// Writes a pager's changes to its file, all or nothing, by way of an undo journal.
+//
+// The journal has what the file held before the commit. It's saved first and removed last, so a
+// commit has happened exactly when its journal is gone.
+import crc
+import io
+import ./pager { Damaged, Pager, is_intact, page_size, read_page, usable_size }
+
+// A journal is a head, then a page number and that page's old bytes for each entry, starting with
+// the header's, and then a checksum of all that. The head has the magic, the file's page count
+// before the commit and after it, and the new header's checksum.
+const magic = "WRDGJNL1"
+const old_count_at = 8
+const new_count_at = 12
+const new_header_sum_at = 16
+const head_size = 20
+const entry_size = 4 + page_size
+
+// `file` is the pager's own file, opened for writing. After a failure, call `roll_back`.
+pub fn commit(journal: Path, file: io.File, take pager: Pager) {
+  // The file isn't touched until the journal is safe.
+  claim before io.File.write_at(_, _, _) { save(journal: journal) returned _ }
+  claim before io.File.resize(_, _) { save(journal: journal) returned _ }
+
+  // The journal stays until all the writes are safe, and only then is the commit reported.
+  claim before io.remove(_, _) { io.File.sync returned _ }
+  claim before io.File.write_at(_, _, _) { io.File.sync never called }
+  claim before io.File.resize(_, _) { io.File.sync never called }
+  claim if succeeds { io.remove(journal, true) returned _ }
+
+  changed = pager.seal()
+  save(journal, file, pager, changed)
+  file.resize(pager.page_count() * page_size)
+  for number in changed { file.write_at(number * page_size, pager.sealed_page(number)) }
+  file.sync()
+  io.remove(journal)
+}
+
+// Saves every page that the commit will overwrite or cut off.
+fn save(journal: Path, file: io.File, pager: Pager, changed: [Size]) {
+  claim if succeeds { io.save_with(journal, true, _) returned _ }
+
+  var head = copy magic.bytes
+  head.put_le32(u32(pager.saved_page_count))
+  head.put_le32(u32(pager.page_count()))
+  head.extend(pager.sealed_page(0)[usable_size..])
+
+  var numbers = changed.filter(number => number < pager.saved_page_count)
+  for number in pager.page_count()..pager.saved_page_count { numbers.push(number) }
+
+  io.save_with(journal, add => {
+    add(head)
+    var sum = crc.crc32c(0, head)
+    for number in numbers {
+      entry = concat([u32(number).le_bytes(), read_page(file, number)])
+      add(entry)
+      sum = crc.crc32c(sum, entry)
+    }
+
+    add(sum.le_bytes())
+  })
+}
+
+// Undoes the commit that left this journal. If it's stopped, it can be run again.
+pub fn roll_back(journal: Path, file: io.File) {
+  claim before io.remove(_, _) { io.File.sync returned _ }
+  claim before io.File.write_at(_, _, _) { io.File.sync never called }
+  claim before io.File.resize(_, _) { io.File.sync never called }
+
+  bytes = io.read(journal)
+  if not is_whole(bytes) { fail Damaged { problem: "its journal fails its checksum" } }
+  if not belongs_to(bytes, read_page(file, 0)) {
+    fail Damaged { problem: "its journal is from another graph file" }
+  }
+
+  // Whoever saved the journal may have been killed before its name was safe.
+  io.sync_parent(journal)
+
+  // After a failed sync, a block that was new can't be mended by writing it again, so cut off
+  // every block that the commit or an earlier try at this could have added.
+  kept_count = min(bytes.load_le32(old_count_at), bytes.load_le32(new_count_at))
+  file.resize(Int(kept_count) * page_size)
+  for entry in bytes[head_size..bytes.size - 4].chunks(entry_size) {
+    file.write_at(Int(entry.load_le32(0)) * page_size, entry[4..])
+  }
+
+  file.sync()
+  io.remove(journal)
+}
+
+// A journal gets its name only once it's complete, so no crash leaves one that fails this.
+fn is_whole(bytes: [u8]) -> Bool {
+  end = bytes.size - 4
+  end >= head_size + entry_size
+    and (end - head_size) % entry_size == 0
+    and bytes.starts_with(magic)
+    and bytes.load_le32(end) == crc.crc32c(0, bytes[..end])
+}
+
+// A stopped commit leaves the old header, the new one or a torn one. Any other means that someone
+// has replaced the file, as from a backup, and the journal's pages would ruin it.
+fn belongs_to(journal: [u8], header: [u8]) -> Bool {
+  not is_intact(0, header)
+    or header == journal[head_size + 4..head_size + entry_size]
+    or header.load_le32(usable_size) == journal.load_le32(new_header_sum_at)
+}

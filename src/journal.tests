@@ -1,0 +1,79 @@
+import system { FakeDisk }
+
+with Fs, Disk, FileInfo, FileControl = FakeDisk.new()
+
+fn pages_filled_with(value: u8, count: Size) -> List<u8> {
+  var pager = Pager.new()
+  for _ in 0..count {
+    pager.write(pager.add_page() * page_size, [value; usable_size])
+  }
+
+  pager.into_bytes()
+}
+
+// Changes one of three pages, and adds a fourth.
+fn change_file() {
+  var pager = Pager.open(io.open("graph"))
+  pager.write(2 * page_size, [2; usable_size])
+  pager.write(pager.add_page() * page_size, [2; usable_size])
+  commit("journal", io.open_to_write("graph", create: false), pager)
+}
+
+fn recover() {
+  if io.exists("journal") {
+    roll_back("journal", io.open_to_write("graph", create: false))
+  }
+}
+
+fn first_bytes() -> List<u8> {
+  var pager = Pager.open(io.open("graph"))
+  List.filled_by(pager.page_count() - 1, i => pager.view((i + 1) * page_size, 1, page => page[0]))
+}
+
+// Leaves the file changed and its journal still there.
+fn fail_to_commit() {
+  io.save("graph", pages_filled_with(1, 3))
+  Disk.syncs_before_failure = 2  // These are for the journal's bytes and its name.
+  expect change_file() fails io.Error { path: "graph", .. }
+  Disk.syncs_before_failure = none
+  expect io.exists("journal") and first_bytes() == [1, 2, 1, 2]
+}
+
+test "a commit survives a power cut" {
+  io.save("graph", pages_filled_with(1, 3))
+  change_file()
+  Disk.restart(each(0..4))
+  expect not io.exists("journal") and first_bytes() == [1, 2, 1, 2]
+}
+
+test "a power cut at any point leaves the old pages or the new ones" {
+  io.save("graph", pages_filled_with(1, 3))
+  Disk.garbles_torn_writes = true
+  Disk.power_loss_after = each(0..16)
+  var is_done = true
+  change_file() catch _ { is_done = false }
+  Disk.restart(each(0..10))
+  recover()
+  expect first_bytes() == [1, 2, 1, 2] or (not is_done and first_bytes() == [1, 1, 1])
+}
+
+test "a commit that failed is undone to the byte" {
+  fail_to_commit()
+  recover()
+  expect io.read("graph") == pages_filled_with(1, 3) and not io.exists("journal")
+}
+
+test "a damaged journal isn't used" {
+  fail_to_commit()
+  var bytes = io.read("journal")
+  bytes[each(0, old_count_at, 5000, bytes.size - 1)] ^= 1
+  io.save("journal", bytes)
+  expect recover() fails Damaged { problem: "its journal fails its checksum" }
+}
+
+test "a journal isn't used on a file that has been replaced" {
+  fail_to_commit()
+  io.save("graph", pages_filled_with(9, 5))
+  expect recover() fails Damaged { problem: "its journal is from another graph file" }
+  expect io.read("graph") == pages_filled_with(9, 5)
+}
