@@ -1,0 +1,43 @@
+// Where the graph keeps its totals and the starts of its lists, in the header page.
+import ./pager { Damaged, Pager, user_header_at }
+import ./state { max_steps }
+
+// Each of these takes eight bytes.
+pub type Field =
+  | root  // the start state, or 0 if there are no words
+  | word_count
+  | state_count
+  | bucket_count  // the size of the lookup table
+  | used_bytes    // in the slots of live states
+  | free_bytes    // in the slots on the free lists
+  | fresh_slot    // the address of the unused end of the newest page of slots, or 0
+
+const free_lists_at = user_header_at + 8 * Field.all.size
+const directories_at = free_lists_at + 4 * (max_steps + 1)
+
+// Returns the address of the link to the first free slot for a state with this many steps.
+pub fn free_list_link(step_count: Size) -> Size {
+  require step_count <= max_steps
+
+  free_lists_at + 4 * step_count
+}
+
+// Returns the address of the link to one of the lookup table's directory pages.
+pub fn directory_link(index: Size) -> Size { directories_at + 4 * index }
+
+pub fn get(edit pager: Pager, field: Field) -> Size {
+  Size.of(pager.get64(user_header_at + 8 * Int(field))) else fail out_of_range(field)
+}
+
+pub fn set(edit pager: Pager, field: Field, value: Size) {
+  pager.set64(user_header_at + 8 * Int(field), u64(value))
+}
+
+pub fn adjust(edit pager: Pager, field: Field, change: Int) {
+  value = Size.of(get(edit pager, field) + change) else fail out_of_range(field)
+  set(edit pager, field, value)
+}
+
+pub fn out_of_range(field: Field) -> Damaged {
+  Damaged { problem: "its header's {field.name} is out of range" }
+}
