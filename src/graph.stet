@@ -1,0 +1,115 @@
+// The word graph: testing a word, and adding and removing words while the graph stays minimal.
+//
+// Between edits, every stored state accepts some ending, can be reached from the root and is in the
+// lookup table, and no two have the same contents. Together these mean that no two are equivalent.
+import ./layout
+import ./lookup
+import ./pager { Pager }
+import ./slots
+import ./state { State, StateId }
+
+// Asks for a word to be in the list, or not to be.
+pub data Change { word: Text, is_wanted: Bool }
+
+pub data Tally { added: Size, removed: Size }
+
+// Returns the pages of a graph with no words.
+pub fn new() -> Pager {
+  var pager = Pager.new()
+  lookup.create(edit pager)
+  pager
+}
+
+// Returns none if there are no words.
+pub fn root(edit pager: Pager) -> StateId? {
+  id = StateId.of(layout.get(edit pager, :root)) else fail layout.out_of_range(:root)
+  if id == 0 { none } else { id }
+}
+
+pub fn has(edit pager: Pager, word: Str) -> Bool {
+  var id = root(edit pager) else return false
+  for label in word.bytes {
+    id = slots.load(edit pager, id).target(label) else return false
+  }
+
+  slots.load(edit pager, id).is_final
+}
+
+// Makes the changes. If several name one word, the last counts. After a failure the pages are
+// half edited, and mustn't be committed.
+pub fn apply(edit pager: Pager, take changes: List<Change>) -> Tally {
+  // In sorted order, each state on the words' paths is opened just once.
+  changes.reverse()
+  changes.sort_by(change => change.word[..])
+  changes.dedup_by(change => change.word[..])
+  changes.retain(change => has(edit pager, change.word) != change.is_wanted)
+  if changes.is_empty() { return Tally { added: 0, removed: 0 } }
+
+  start = root(edit pager)
+  var draft = Draft { tip: open(edit pager, start) }
+  for change in changes {
+    draft.move_to(edit pager, change.word)
+    draft.tip.is_final = change.is_wanted
+  }
+
+  draft.move_to(edit pager, "")
+  end = close(edit pager, draft.tip)
+  layout.set(edit pager, :root, Int(end else 0))
+
+  added = changes.count(change => change.is_wanted)
+  removed = changes.size - added
+  layout.adjust(edit pager, :word_count, added - removed)
+  Tally { added, removed }
+}
+
+// The open states along one path from the root. Nothing stored leads to them, so a change to `tip`
+// affects only the words that start with `labels`. Each parent lacks the step that the path takes.
+type Draft { parents: List<State> = [], labels: List<u8> = [], tip: State }
+
+// Closes the states that aren't on this word's path, and opens the rest of that path.
+fn Draft.move_to(edit self, edit pager: Pager, word: [u8]) {
+  shared = word.common_prefix(@labels).size
+  while @labels.size > shared and @labels.pop() is some(label) {
+    child = replace(edit @tip, @parents.pop() else panic("each label has a parent"))
+    if close(edit pager, child) is some(id) { @tip.link(label, id) }
+  }
+
+  for label in word[shared..] {
+    child = open(edit pager, @tip.unlink(label))
+    @parents.push(replace(edit @tip, child))
+    @labels.push(label)
+  }
+}
+
+// Trades a reference to a stored state for a state that may be changed, and that holds a reference
+// to each of its targets. A shared state is copied, and any other is taken out of the file.
+fn open(edit pager: Pager, stored: StateId?) -> State {
+  id = stored else return State.new()
+  opened = slots.load(edit pager, id)
+  if slots.references(edit pager, id) == 1 {
+    lookup.remove(edit pager, id, opened.encode())
+    slots.free(edit pager, id, opened.steps.size)
+  } else {
+    slots.drop_reference(edit pager, id)
+    for step in opened.steps { slots.add_reference(edit pager, step.target) }
+  }
+
+  opened
+}
+
+// Trades an open state for a reference to a stored one, or for none if it accepts nothing. Its
+// targets are already merged, so an equivalent state has exactly the same contents.
+fn close(edit pager: Pager, opened: State) -> StateId? {
+  if opened.is_empty() { return none }
+
+  encoded = opened.encode()
+  if lookup.find(edit pager, encoded) is some(twin) {
+    slots.add_reference(edit pager, twin)
+    for step in opened.steps { slots.drop_reference(edit pager, step.target) }
+    return twin
+  }
+
+  id = slots.allocate(edit pager, encoded)
+  lookup.insert(edit pager, id, encoded)
+  id
+}

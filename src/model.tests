@@ -1,0 +1,30 @@
+// A plain word list, written from the spec, for tests to compare the graph with.
+
+// Few letters and short words, so that beginnings and endings are often shared. In UTF-8, é and è
+// start alike, and é and ũ end alike.
+pub table Letter | text: Str {
+  a              | "a"
+  b              | "b"
+  e_acute        | "é"
+  e_grave        | "è"
+  u_tilde        | "ũ"
+}
+
+pub type Spelling = List<Letter> where 1 <= it.size <= 4
+
+pub fn spell(letters: [Letter]) -> Text { letters.map(letter => letter.text).join("") }
+
+// A minimal graph has one state for each different set of endings that some beginning has.
+pub fn fewest_states(words: [Text]) -> Size {
+  var endings = Map<List<u8>, List<List<u8>>>()
+  for word in words.sorted() {
+    for cut in 0..=word.size {
+      endings.get_or_insert(word.bytes[..cut], []).push(word.bytes[cut..])
+    }
+  }
+
+  Set.of(endings.values()).size
+}
+
+expect fewest_states([]) == 0
+expect fewest_states(["tap", "taps", "top", "tops"]) == 5
