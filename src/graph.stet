@@ -11,7 +11,18 @@ import ./state { State, StateId }
 // Asks for a word to be in the list, or not to be.
 pub data Change { word: Text, is_wanted: Bool }
 
+// One change for each word. They're sorted, so that each state on their paths is opened just once.
+pub type Batch { changes: List<Change> }
+
 pub data Tally { added: Size, removed: Size }
+
+// If several changes name one word, the last counts.
+pub fn Batch.of(take changes: List<Change>) -> Batch {
+  changes.reverse()
+  changes.sort_by(change => change.word[..])
+  changes.dedup_by(change => change.word[..])
+  Batch { changes }
+}
 
 // Returns the pages of a graph with no words.
 pub fn new() -> Pager {
@@ -35,31 +46,26 @@ pub fn has(edit pager: Pager, word: Str) -> Bool {
   slots.load(edit pager, id).is_final
 }
 
-// Makes the changes. If several name one word, the last counts. After a failure the pages are
-// half edited, and mustn't be committed.
-pub fn apply(edit pager: Pager, take changes: List<Change>) -> Tally {
-  // In sorted order, each state on the words' paths is opened just once.
-  changes.reverse()
-  changes.sort_by(change => change.word[..])
-  changes.dedup_by(change => change.word[..])
-  changes.retain(change => has(edit pager, change.word) != change.is_wanted)
-  if changes.is_empty() { return Tally { added: 0, removed: 0 } }
+// After a failure the pages are half edited, and mustn't be committed.
+pub fn apply(edit pager: Pager, batch: Batch) -> Tally {
+  is_needed = batch.changes.map(change => has(edit pager, change.word) != change.is_wanted)
+  var tally = Tally { added: 0, removed: 0 }
+  if not is_needed.has(true) { return tally }
 
   start = root(edit pager)
   var draft = Draft { tip: open(edit pager, start) }
-  for change in changes {
+  for i, change in batch.changes {
+    if not is_needed[i] { continue }
     draft.move_to(edit pager, change.word)
     draft.tip.is_final = change.is_wanted
+    if change.is_wanted { tally.added += 1 } else { tally.removed += 1 }
   }
 
   draft.move_to(edit pager, "")
   end = close(edit pager, draft.tip)
   layout.set(edit pager, :root, Int(end else 0))
-
-  added = changes.count(change => change.is_wanted)
-  removed = changes.size - added
-  layout.adjust(edit pager, :word_count, added - removed)
-  Tally { added, removed }
+  layout.adjust(edit pager, :word_count, tally.added - tally.removed)
+  tally
 }
 
 // The open states along one path from the root. Nothing stored leads to them, so a change to `tip`

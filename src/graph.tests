@@ -32,7 +32,7 @@ fn apply_to_both(edit pager: Pager, edit words: Set<Text>, changes: List<Change>
     if change.is_wanted { words.add(change.word) } else { words.swap_remove(change.word) }
   }
 
-  expect apply(edit pager, changes)
+  expect apply(edit pager, Batch.of(changes))
     == Tally { added: words.difference(before).size, removed: before.difference(words).size }
   expect_exactly(edit pager, words.keys())
   for change in changes {
@@ -42,23 +42,23 @@ fn apply_to_both(edit pager: Pager, edit words: Set<Text>, changes: List<Change>
 
 test "a shared ending is copied before it changes, and merged again afterward" {
   var pager = new()
-  _ = apply(edit pager, [add("tap"), add("top")])
+  _ = apply(edit pager, Batch.of([add("tap"), add("top")]))
   expect layout.get(edit pager, :state_count) == 4
 
-  _ = apply(edit pager, [add("taps")])
+  _ = apply(edit pager, Batch.of([add("taps")]))
   expect has(edit pager, "taps") and not has(edit pager, "tops")
   expect layout.get(edit pager, :state_count) == 6  // Those after "ta" and "tap" are copies.
 
-  _ = apply(edit pager, [add("tops")])
+  _ = apply(edit pager, Batch.of([add("tops")]))
   expect layout.get(edit pager, :state_count) == 5
 
-  _ = apply(edit pager, [remove("tap")])
+  _ = apply(edit pager, Batch.of([remove("tap")]))
   expect_exactly(edit pager, ["taps", "top", "tops"])
 }
 
 test "the last change to a word counts" {
   var pager = new()
-  expect apply(edit pager, [add("a"), remove("b"), remove("a"), add("b"), add("b")])
+  expect apply(edit pager, Batch.of([add("a"), remove("b"), remove("a"), add("b"), add("b")]))
     == Tally { added: 1, removed: 0 }
   expect_exactly(edit pager, ["b"])
 }

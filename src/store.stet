@@ -1,0 +1,59 @@
+// A word list's folder, which holds the graph file and, during a commit, its journal. Commands
+// take turns by locking the folder.
+import io
+import ./journal
+import ./pager { Pager }
+
+fn graph_path(folder: Path) -> Path { "{folder}/graph" }
+
+fn journal_path(folder: Path) -> Path { "{folder}/journal" }
+
+// Makes the folder if it's missing. Fails if there's a list in it already.
+pub fn create(folder: Path, take pager: Pager) {
+  io.make_folders(folder)
+  _lock = io.lock("{folder}/")
+  if io.exists(journal_path(folder)) { fail io.error(journal_path(folder), :exists) }
+  io.save_new(graph_path(folder), pager.into_bytes())
+}
+
+// Calls `f` on the committed pages, which no other command changes meanwhile.
+pub fn read<T: Owned, E>(folder: Path, f: fn(edit Pager) -> T fails E) -> T {
+  var lock = io.lock("{folder}/", shared: true)
+  if io.exists(journal_path(folder)) {
+    _ = take lock
+    lock = io.lock("{folder}/")
+    recover(folder)
+  }
+
+  var pager = Pager.open(io.open(graph_path(folder)))
+  result = f(edit pager)
+  _ = take lock
+  result
+}
+
+// Calls `f` on the committed pages, and commits its changes unless it fails.
+pub fn update<T: Owned, E>(folder: Path, f: fn(edit Pager) -> T fails E) -> T {
+  _lock = io.lock("{folder}/")
+  recover(folder)
+
+  var pager = Pager.open(io.open(graph_path(folder)))
+  result = f(edit pager)
+  if pager.is_changed() {
+    journal.commit(journal_path(folder), open_to_write(folder), pager)
+  } else {
+    // The caller relies on what's there, and the last commit may have been killed before the
+    // removal of its journal was safe.
+    io.sync_parent(graph_path(folder))
+  }
+
+  result
+}
+
+// The caller holds the exclusive lock, so any journal is from a commit that has stopped.
+fn recover(folder: Path) {
+  if io.exists(journal_path(folder)) {
+    journal.roll_back(journal_path(folder), open_to_write(folder))
+  }
+}
+
+fn open_to_write(folder: Path) -> io.File { io.open_to_write(graph_path(folder), create: false) }

@@ -1,0 +1,26 @@
+// What counts as a word, where words come in.
+
+pub table Problem | message: Str {
+  empty           | "a word can't be empty"
+  not_utf8        | "a word has to be UTF-8"
+  control         | "a word can't have a control character, such as a tab"
+}
+
+// A word is kept exactly as it's given. Without control characters it prints as one line.
+pub fn parse(bytes: [u8]) -> Text {
+  claim if succeeds { result.bytes == bytes and not bytes.is_empty() }
+
+  word = bytes.utf8() else fail Problem.not_utf8
+  if word.is_empty() { fail Problem.empty }
+  for letter in word.chars {
+    if Int(letter) is 0..=0x1f | 0x7f..=0x9f { fail Problem.control }
+  }
+
+  word
+}
+
+expect parse("Crème brûlée 2") == "Crème brûlée 2"
+expect parse("") fails Problem.empty
+expect parse([0xc3]) fails Problem.not_utf8
+expect parse("a\nb") fails Problem.control
+expect parse([0xc2, 0x85]) fails Problem.control
