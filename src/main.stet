@@ -4,6 +4,8 @@ import io
 import system
 import ./graph { Batch, Change }
 import ./pager { Damaged, TooLarge }
+import ./pattern { Pattern }
+import ./search { Everything, Filter }
 import ./store
 import ./words
 
@@ -11,14 +13,16 @@ import ./words
 data Options { list: cli.File, command: Command }
 
 type Command =
-  | create         // make an empty list
-  | add(Given)     // add words, in one commit
-  | remove(Given)  // remove words, in one commit
-  | has(Given)     // test words, and exit with 1 unless all are in the list
+  | create               // make an empty list
+  | add(Given)           // add words, in one commit
+  | remove(Given)        // remove words, in one commit
+  | has(Given)           // test words, and exit with 1 unless all are in the list
+  | list                 // print every word
+  | fill(pattern: Text)  // print the words that fit PATTERN, in which ? is a blank
 
 data Given {
   words: List<Text>,
-  from: cli.FileOrDash?,  // also take a word from each line of FILE, or of standard input for -
+  from: cli.FileOrDash?,  // also take a word from each line of FILE
 }
 
 Options is cli.Cli { list as "LIST", command as "COMMAND" }
@@ -84,12 +88,28 @@ fn test_words(list: Path, given: Given) -> Exit {
   if answers.has(false) { :not_found } else { :done }
 }
 
+// Returns whether there were any.
+fn print_words<F: Filter + Copy>(list: Path, filter: F) -> Bool {
+  var is_found = false
+  store.read(list, (edit pager) => io.with_stdout(print => {
+    search.each_word(edit pager, filter, word => {
+      is_found = true
+      print(word)
+      print("\n")
+    })
+  }))
+
+  is_found
+}
+
 fn run(list: Path, command: Command) -> Exit {
   match command {
     :create => store.create(list, graph.new())
     :add(given) => edit_list(list, given.batch(is_wanted: true))
     :remove(given) => edit_list(list, given.batch(is_wanted: false))
     :has(given) => return test_words(list, given)
+    :list => _ = print_words(list, Everything {})
+    :fill(text) => if not print_words(list, Pattern.new(text)) { return :not_found }
   }
 
   :done

@@ -64,3 +64,18 @@ test "a damaged list is reported" with scenarios {
       == refusal(4, "the list is damaged: page 3 fails its checksum")
   })
 }
+
+test "words are listed, and blanks are filled in" with scenarios {
+  with_list("top taps tap tip", () => {
+    expect run_command("answers list") == prints("tap\ntaps\ntip\ntop\n")
+    expect run_command("answers fill t?p") == prints("tap\ntip\ntop\n")
+    expect run_command("answers fill ?o??") == CommandResult { exit_code: 1 }
+  })
+}
+
+test "an empty list has no words to print" with scenarios {
+  with_list("", () => {
+    expect run_command("answers list") == prints("")
+    expect run_command("answers fill ?") == CommandResult { exit_code: 1 }
+  })
+}

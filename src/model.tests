@@ -14,6 +14,21 @@ pub type Spelling = List<Letter> where 1 <= it.size <= 4
 
 pub fn spell(letters: [Letter]) -> Text { letters.map(letter => letter.text).join("") }
 
+// A pattern or a rack, in which none is a blank.
+pub type Clue = List<Letter?> where 1 <= it.size <= 5
+
+pub fn write_clue(clue: Clue) -> Text { clue.map(letter => letter?.text else "?").join("") }
+
+pub fn fills(word: Str, pattern: Str) -> Bool {
+  (letters, places) = (word.char_list(), pattern.char_list())
+  if letters.size != places.size { return false }
+  for i, place in places {
+    if place != '?' and place != letters[i] { return false }
+  }
+
+  true
+}
+
 // A minimal graph has one state for each different set of endings that some beginning has.
 pub fn fewest_states(words: [Text]) -> Size {
   var endings = Map<List<u8>, List<List<u8>>>()

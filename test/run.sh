@@ -21,3 +21,5 @@ expect 0 'added 4, removed 0' lists/answers add --from words
 expect 0 'added 0, removed 1' lists/answers remove taps
 expect 1 'no taps\nyes tops' lists/answers has taps tops
 expect 3 '' typo has tap
+expect 0 'tap\ntop\ntops' lists/answers list
+expect 0 'tap\ntop' lists/answers fill 't?p'

@@ -1,0 +1,44 @@
+import system { FakeDisk }
+import ./graph { Batch, Change }
+import ./model { Clue, Spelling, fills, spell, write_clue }
+import ./pattern { Pattern }
+
+with Fs, Disk, FileInfo, FileControl = FakeDisk.new()
+
+fn matches<F: Filter>(words: [Text], take filter: F) -> List<Text> {
+  var pager = graph.new(), found = List<Text>()
+  _ = graph.apply(edit pager, Batch.of(words.map(word => Change { word, is_wanted: true })))
+  each_word(edit pager, filter, word => found.push(word))
+  found
+}
+
+fn distinct_words(spellings: [Spelling]) -> List<Text> {
+  Set.of(spellings.map(letters => spell(letters))).keys().sorted()
+}
+
+test "every word is listed once, in order" (spellings: List<Spelling>) {
+  expect matches(spellings.map(letters => spell(letters)), Everything {})
+    == distinct_words(spellings)
+}
+
+test "a pattern finds what a plain scan does" (spellings: List<Spelling>, clue: Clue) {
+  words = distinct_words(spellings)
+  text = write_clue(clue)
+  expect matches(words, Pattern.new(text)) == words.filter(word => fills(word, text))
+}
+
+test "a blank is one letter, of one to four bytes" {
+  words: List<Text> = ["ab", "abc", "ac", "aéc", "a字c", "a🧩c", "aéec"]
+  expect matches(words, Pattern.new("a?c")) == ["abc", "aéc", "a字c", "a🧩c"]
+  expect matches(words, Pattern.new("?字?")) == ["a字c"]
+  expect matches(words, Pattern.new("?????")) == []
+}
+
+test "a graph that loops is reported" {
+  var pager = graph.new(), looping = State.new()
+  id = slots.allocate(edit pager, looping.encode())
+  looping.link(each('a', 0xf0), id)
+  pager.write(slots.address(id) + 8, looping.encode())
+  layout.set(edit pager, :root, id)
+  expect each_word(edit pager, Everything {}, _ => {}) fails Damaged { .. }
+}
