@@ -5,6 +5,7 @@ import system
 import ./graph { Batch, Change }
 import ./pager { Damaged, TooLarge }
 import ./pattern { Pattern }
+import ./rack { Rack }
 import ./search { Everything, Filter }
 import ./store
 import ./words
@@ -19,6 +20,7 @@ type Command =
   | has(Given)           // test words, and exit with 1 unless all are in the list
   | list                 // print every word
   | fill(pattern: Text)  // print the words that fit PATTERN, in which ? is a blank
+  | rack(tiles: Text)    // print the words that some of TILES can spell, where ? is a blank
 
 data Given {
   words: List<Text>,
@@ -110,6 +112,7 @@ fn run(list: Path, command: Command) -> Exit {
     :has(given) => return test_words(list, given)
     :list => _ = print_words(list, Everything {})
     :fill(text) => if not print_words(list, Pattern.new(text)) { return :not_found }
+    :rack(text) => if not print_words(list, Rack.new(text)) { return :not_found }
   }
 
   :done

@@ -79,3 +79,11 @@ test "an empty list has no words to print" with scenarios {
     expect run_command("answers fill ?") == CommandResult { exit_code: 1 }
   })
 }
+
+test "a rack spells words from some of its tiles" with scenarios {
+  with_list("at pat pet tap tat taps", () => {
+    expect run_command("answers rack pta") == prints("at\npat\ntap\n")
+    expect run_command("answers rack t?a") == prints("at\npat\ntap\ntat\n")
+    expect run_command("answers rack xy?") == CommandResult { exit_code: 1 }
+  })
+}

@@ -29,6 +29,16 @@ pub fn fills(word: Str, pattern: Str) -> Bool {
   true
 }
 
+// A rack spells a word if it has a blank for each letter that it's short of.
+pub fn spells(word: Str, rack: Str) -> Bool {
+  (letters, tiles) = (word.char_list(), rack.char_list())
+  short = Set.of(letters).keys().sum(letter => {
+    max(letters.count(each => each == letter) - tiles.count(each => each == letter), 0)
+  })
+
+  short <= tiles.count(tile => tile == '?')
+}
+
 // A minimal graph has one state for each different set of endings that some beginning has.
 pub fn fewest_states(words: [Text]) -> Size {
   var endings = Map<List<u8>, List<List<u8>>>()

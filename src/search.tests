@@ -1,7 +1,8 @@
 import system { FakeDisk }
 import ./graph { Batch, Change }
-import ./model { Clue, Spelling, fills, spell, write_clue }
+import ./model { Clue, Spelling, fills, spell, spells, write_clue }
 import ./pattern { Pattern }
+import ./rack { Rack }
 
 with Fs, Disk, FileInfo, FileControl = FakeDisk.new()
 
@@ -25,6 +26,17 @@ test "a pattern finds what a plain scan does" (spellings: List<Spelling>, clue: 
   words = distinct_words(spellings)
   text = write_clue(clue)
   expect matches(words, Pattern.new(text)) == words.filter(word => fills(word, text))
+}
+
+test "a rack finds what a plain scan does" (spellings: List<Spelling>, clue: Clue) {
+  words = distinct_words(spellings)
+  text = write_clue(clue)
+  expect matches(words, Rack.new(text)) == words.filter(word => spells(word, text))
+}
+
+test "a question mark in a word takes a blank" {
+  expect matches(["a?", "a??"], Rack.new("?a")) == ["a?"]
+  expect matches(["a?", "ab"], Pattern.new("a?")) == ["a?", "ab"]
 }
 
 test "a blank is one letter, of one to four bytes" {

@@ -23,3 +23,4 @@ expect 1 'no taps\nyes tops' lists/answers has taps tops
 expect 3 '' typo has tap
 expect 0 'tap\ntop\ntops' lists/answers list
 expect 0 'tap\ntop' lists/answers fill 't?p'
+expect 0 'top\ntops' lists/answers rack 'sot?'
