@@ -1,5 +1,6 @@
 import random
 import system { FakeDisk }
+import ./audit
 import ./model { Spelling, fewest_states, spell }
 
 with Fs, Disk, FileInfo, FileControl = FakeDisk.new()
@@ -24,6 +25,7 @@ fn expect_exactly(edit pager: Pager, words: [Text]) {
   expect found == words.sorted().map(word => copy word.bytes)
   expect layout.get(edit pager, :word_count) == words.size
   expect layout.get(edit pager, :state_count) == fewest_states(words)
+  audit.check(edit pager)
 }
 
 fn apply_to_both(edit pager: Pager, edit words: Set<Text>, changes: List<Change>) {

@@ -148,3 +148,21 @@ fn states_in(edit pager: Pager, bucket: Size) -> List<StateId> {
 
   fail endless_chain()
 }
+
+pub fn count_entries(edit pager: Pager) -> Int {
+  var count = 0
+  for bucket in 0..bucket_count(edit pager) { count += states_in(edit pager, bucket).size }
+  count
+}
+
+// Returns where each of the table's own pages starts.
+pub fn page_addresses(edit pager: Pager) -> List<Size> {
+  var addresses = List<Size>()
+  for index in 0..bucket_count(edit pager).ceil_div(links_per_page) {
+    link = bucket_page_link(edit pager, index)
+    if index % links_per_page == 0 { addresses.push(link) }
+    addresses.push(page_linked_at(edit pager, link))
+  }
+
+  addresses
+}

@@ -2,8 +2,10 @@
 import cli
 import io
 import system
+import ./audit
 import ./graph { Batch, Change }
-import ./pager { Damaged, TooLarge }
+import ./layout
+import ./pager { Damaged, Pager, TooLarge, page_size }
 import ./pattern { Pattern }
 import ./rack { Rack }
 import ./search { Everything, Filter }
@@ -21,6 +23,8 @@ type Command =
   | list                 // print every word
   | fill(pattern: Text)  // print the words that fit PATTERN, in which ? is a blank
   | rack(tiles: Text)    // print the words that some of TILES can spell, where ? is a blank
+  | stats                // print the numbers of words, states and bytes
+  | check                // check the whole file, and that no two states are equivalent
 
 data Given {
   words: List<Text>,
@@ -104,6 +108,14 @@ fn print_words<F: Filter + Copy>(list: Path, filter: F) -> Bool {
   is_found
 }
 
+fn describe(edit pager: Pager) -> Text {
+  word_count = layout.get(edit pager, :word_count)
+  state_count = layout.get(edit pager, :state_count)
+  free_bytes = layout.get(edit pager, :free_bytes)
+  file_bytes = pager.page_count() * page_size
+  "words {word_count}\nstates {state_count}\nfile bytes {file_bytes}\nfree bytes {free_bytes}\n"
+}
+
 fn run(list: Path, command: Command) -> Exit {
   match command {
     :create => store.create(list, graph.new())
@@ -113,6 +125,11 @@ fn run(list: Path, command: Command) -> Exit {
     :list => _ = print_words(list, Everything {})
     :fill(text) => if not print_words(list, Pattern.new(text)) { return :not_found }
     :rack(text) => if not print_words(list, Rack.new(text)) { return :not_found }
+    :stats => io.write_stdout(store.read(list, (edit pager) => describe(edit pager)))
+    :check => {
+      store.read(list, (edit pager) => audit.check(edit pager))
+      io.write_stdout("ok\n")
+    }
   }
 
   :done

@@ -87,3 +87,11 @@ test "a rack spells words from some of its tiles" with scenarios {
     expect run_command("answers rack xy?") == CommandResult { exit_code: 1 }
   })
 }
+
+test "stats gives the totals, and check passes" with scenarios {
+  with_list("tap taps top tops", () => {
+    expect run_command("answers stats")
+      == prints("words 4\nstates 5\nfile bytes 16384\nfree bytes 0\n")
+    expect run_command("answers check") == prints("ok\n")
+  })
+}

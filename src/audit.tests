@@ -1,0 +1,83 @@
+// These damage pages in memory, as a bug would, so no checksum gives the damage away.
+import system { FakeDisk }
+import ./graph { Batch, Change }
+import ./state { StateId }
+
+with Fs, Disk, FileInfo, FileControl = FakeDisk.new()
+
+fn set_words(edit pager: Pager, words: [Text], is_wanted: Bool) {
+  _ = graph.apply(edit pager, Batch.of(words.map(word => Change { word, is_wanted })))
+}
+
+// Has the words "ax" and "by", and some free slots.
+fn sample() -> Pager {
+  var pager = graph.new()
+  set_words(edit pager, ["ax", "by", "cats"], true)
+  set_words(edit pager, ["cats"], false)
+  check(edit pager)
+  pager
+}
+
+fn after(edit pager: Pager, beginning: Str) -> StateId {
+  var id = graph.root(edit pager) else panic("the sample has words")
+  for label in beginning.bytes {
+    id = slots.load(edit pager, id).target(label) else panic("the sample has this beginning")
+  }
+
+  id
+}
+
+fn problem(edit pager: Pager) -> Text {
+  check(edit pager) catch Damaged(damage) { return damage.problem }
+  "none"
+}
+
+// Gives the state after "b" this one step.
+fn rewrite_step(edit pager: Pager, label: u8, beginning: Str) {
+  var changed = State.new()
+  changed.link(label, after(edit pager, beginning))
+  id = after(edit pager, "b")
+  pager.write(slots.address(id) + 8, changed.encode())
+}
+
+test "two equivalent states are found" {
+  var pager = sample()
+  rewrite_step(edit pager, 'x', "ax")
+  expect problem(edit pager) == "the graph isn't minimal"
+}
+
+test "a loop is found" {
+  var pager = sample()
+  rewrite_step(edit pager, 'y', "")
+  expect problem(edit pager) == "a path in the graph has no end"
+}
+
+test "a wrong total is found" {
+  var pager = sample()
+  field = each(Field.word_count, Field.state_count, Field.used_bytes, Field.free_bytes)
+  right = layout.get(edit pager, field)
+  layout.adjust(edit pager, field, 4)
+  expect problem(edit pager) == "its header's {field.name} should be {right}"
+}
+
+test "a wrong reference count is found" {
+  var pager = sample()
+  id = after(edit pager, "ax")
+  slots.drop_reference(edit pager, id)
+  expect problem(edit pager) == "state {id} has the wrong reference count"
+}
+
+test "a state that the lookup table lacks is found" {
+  var pager = sample()
+  id = after(edit pager, "a")
+  encoded = slots.load(edit pager, id).encode()
+  lookup.remove(edit pager, id, encoded)
+  expect problem(edit pager) == "the lookup table lacks state {id}"
+}
+
+test "a live state on a free list is found" {
+  var pager = sample()
+  id = after(edit pager, "a")
+  pager.set32(layout.free_list_link(1), id)
+  expect problem(edit pager) == "two things overlap at byte {slots.address(id)}"
+}
