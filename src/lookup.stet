@@ -14,7 +14,9 @@ const links_per_page = usable_size / 4
 // At this load, the header has room for the directories of the largest file.
 const states_per_bucket = 2
 
-pub fn create(edit pager: Pager) { _ = add_bucket(edit pager) }
+pub fn create(edit pager: Pager, expected_states: Size = 0) {
+  for _ in 0..max(expected_states.ceil_div(states_per_bucket), 1) { _ = add_bucket(edit pager) }
+}
 
 // A bucket that hasn't been split yet also stands in for the one that will be split from it.
 fn bucket_for(hash: u64, bucket_count: Size) -> Size {

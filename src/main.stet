@@ -3,6 +3,7 @@ import cli
 import io
 import system
 import ./audit
+import ./compaction
 import ./graph { Batch, Change }
 import ./layout
 import ./pager { Damaged, Pager, TooLarge, page_size }
@@ -25,6 +26,7 @@ type Command =
   | rack(tiles: Text)    // print the words that some of TILES can spell, where ? is a blank
   | stats                // print the numbers of words, states and bytes
   | check                // check the whole file, and that no two states are equivalent
+  | compact              // give back the file's free space now
 
 data Given {
   words: List<Text>,
@@ -77,7 +79,12 @@ fn Given.batch(self, is_wanted: Bool) -> Batch {
 }
 
 fn edit_list(list: Path, batch: Batch) {
-  tally = store.update(list, (edit pager) => graph.apply(edit pager, batch))
+  tally = store.update(list, (edit pager) => {
+    applied = graph.apply(edit pager, batch)
+    if compaction.is_due(edit pager) { compaction.compact(edit pager) }
+    applied
+  })
+
   io.write_stdout("added {tally.added}, removed {tally.removed}\n")
 }
 
@@ -126,6 +133,7 @@ fn run(list: Path, command: Command) -> Exit {
     :fill(text) => if not print_words(list, Pattern.new(text)) { return :not_found }
     :rack(text) => if not print_words(list, Rack.new(text)) { return :not_found }
     :stats => io.write_stdout(store.read(list, (edit pager) => describe(edit pager)))
+    :compact => store.update(list, (edit pager) => compaction.compact(edit pager))
     :check => {
       store.read(list, (edit pager) => audit.check(edit pager))
       io.write_stdout("ok\n")

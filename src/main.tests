@@ -95,3 +95,28 @@ test "stats gives the totals, and check passes" with scenarios {
     expect run_command("answers check") == prints("ok\n")
   })
 }
+
+// Its 1,000 states fill four pages.
+fn long_word() -> Text { "z".repeat(1000) }
+
+test "the file shrinks by itself once over a quarter of it is free" with scenarios {
+  with_list("tap {long_word()}", () => {
+    expect run_command("answers stats").stdout.contains("file bytes 28672\n")
+    expect run_command("answers remove {long_word()}") == prints("added 0, removed 1\n")
+    expect run_command("answers stats")
+      == prints("words 1\nstates 4\nfile bytes 16384\nfree bytes 0\n")
+    expect read_file_bytes("answers/graph")?.size == 16384
+    expect run_command("answers list") == prints("tap\n")
+  })
+}
+
+test "compact gives back a smaller amount" with scenarios {
+  with_list("tap", () => {
+    _ = run_command("answers remove tap")
+    expect run_command("answers stats")
+      == prints("words 0\nstates 0\nfile bytes 16384\nfree bytes 60\n")
+    expect run_command("answers compact") == prints("")
+    expect run_command("answers stats")
+      == prints("words 0\nstates 0\nfile bytes 12288\nfree bytes 0\n")
+  })
+}

@@ -121,6 +121,13 @@ pub fn Pager.add_page(edit self) -> Size {
   @pages.size - 1
 }
 
+// Drops every page but the header, and zeroes the user's part of that.
+pub fn Pager.clear(edit self) {
+  @write(user_header_at, [0; usable_size - user_header_at])
+  @pages.truncate(1)
+  @loaded = Deque()
+}
+
 // Brings the header and the checksums up to date, and returns the changed pages' numbers in order.
 // The header is always among them, and its revision tells it from that of any earlier commit.
 pub fn Pager.seal(edit self) -> List<Size> {

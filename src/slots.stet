@@ -50,9 +50,9 @@ pub fn miscounted(id: StateId) -> Damaged {
   Damaged { problem: "state {id} has the wrong reference count" }
 }
 
-// Stores a state with one reference. It takes the slot of that size that was freed last, so a state
-// that's freed and stored again by one edit tends to stay where it was.
-pub fn allocate(edit pager: Pager, encoded: [u8]) -> StateId {
+// Stores a state in the slot of that size that was freed last, if there is one. So a state that's
+// freed and stored again by one edit tends to stay where it was.
+pub fn allocate(edit pager: Pager, encoded: [u8], reference_count: u32 = 1) -> StateId {
   step_count = state.step_count(encoded) else panic("these bytes come from State.encode")
   size = size_for(step_count)
   list = layout.free_list_link(step_count)
@@ -65,7 +65,7 @@ pub fn allocate(edit pager: Pager, encoded: [u8]) -> StateId {
     layout.adjust(edit pager, :free_bytes, -size)
   }
 
-  pager.set32(address(id), 1)
+  pager.set32(address(id), reference_count)
   pager.write(address(id) + state_at, encoded)
   layout.adjust(edit pager, :used_bytes, size)
   layout.adjust(edit pager, :state_count, 1)

@@ -24,4 +24,5 @@ expect 3 '' typo has tap
 expect 0 'tap\ntop\ntops' lists/answers list
 expect 0 'tap\ntop' lists/answers fill 't?p'
 expect 0 'top\ntops' lists/answers rack 'sot?'
+expect 0 '' lists/answers compact
 expect 0 'ok' lists/answers check
