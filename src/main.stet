@@ -17,16 +17,17 @@ import ./words
 data Options { list: cli.File, command: Command }
 
 type Command =
-  | create               // make an empty list
-  | add(Given)           // add words, in one commit
-  | remove(Given)        // remove words, in one commit
-  | has(Given)           // test words, and exit with 1 unless all are in the list
-  | list                 // print every word
-  | fill(pattern: Text)  // print the words that fit PATTERN, in which ? is a blank
-  | rack(tiles: Text)    // print the words that some of TILES can spell, where ? is a blank
-  | stats                // print the numbers of words, states and bytes
-  | check                // check the whole file, and that no two states are equivalent
-  | compact              // give back the file's free space now
+  | create                       // make an empty list
+  | add(Given)                   // add words, in one commit
+  | remove(Given)                // remove words, in one commit
+  | apply(file: cli.FileOrDash)  // make a file's +WORD and -WORD changes, in one commit
+  | has(Given)                   // test words, and exit with 1 unless all are in the list
+  | list                         // print every word
+  | fill(pattern: Text)          // print the words that fit PATTERN, in which ? is a blank
+  | rack(tiles: Text)            // print the words that some of TILES can spell, where ? is a blank
+  | stats                        // print the numbers of words, states and bytes
+  | check                        // check the whole file, and that no two states are equivalent
+  | compact                      // give back the file's free space now
 
 data Given {
   words: List<Text>,
@@ -75,6 +76,12 @@ fn Given.each_word(self, f: fn(take Text)) {
 fn Given.batch(self, is_wanted: Bool) -> Batch {
   var changes = List<Change>()
   @each_word(word => changes.push(Change { word, is_wanted }))
+  Batch.of(changes)
+}
+
+fn read_changes(file: cli.FileOrDash) -> Batch {
+  var changes = List<Change>()
+  each_line(file, line => changes.push(words.parse_change(line)))
   Batch.of(changes)
 }
 
@@ -128,6 +135,7 @@ fn run(list: Path, command: Command) -> Exit {
     :create => store.create(list, graph.new())
     :add(given) => edit_list(list, given.batch(is_wanted: true))
     :remove(given) => edit_list(list, given.batch(is_wanted: false))
+    :apply(file) => edit_list(list, read_changes(file))
     :has(given) => return test_words(list, given)
     :list => _ = print_words(list, Everything {})
     :fill(text) => if not print_words(list, Pattern.new(text)) { return :not_found }

@@ -120,3 +120,13 @@ test "compact gives back a smaller amount" with scenarios {
       == prints("words 0\nstates 0\nfile bytes 12288\nfree bytes 0\n")
   })
 }
+
+test "apply adds and removes words together, or does nothing" with scenarios {
+  with_list("tap top", () => {
+    expect run_command("answers apply -", input: "+tip\n-top\n+oops\n-oops\n")
+      == prints("added 1, removed 1\n")
+    expect run_command("answers apply -", input: "-tap\ntop\n")
+      == refusal(2, "line 2: a change starts with + or -")
+    expect run_command("answers list") == prints("tap\ntip\n")
+  })
+}

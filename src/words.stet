@@ -1,9 +1,11 @@
 // What counts as a word, where words come in.
+import ./graph { Change }
 
 pub table Problem | message: Str {
   empty           | "a word can't be empty"
   not_utf8        | "a word has to be UTF-8"
   control         | "a word can't have a control character, such as a tab"
+  no_sign         | "a change starts with + or -"
 }
 
 // A word is kept exactly as it's given. Without control characters it prints as one line.
@@ -19,6 +21,16 @@ pub fn parse(bytes: [u8]) -> Text {
   word
 }
 
+// Reads "+word", which adds the word, or "-word", which removes it.
+pub fn parse_change(line: [u8]) -> Change {
+  if line.first() is not (some('+') | some('-')) { fail Problem.no_sign }
+  Change { word: parse(line[1..]), is_wanted: line[0] == '+' }
+}
+
+expect parse_change("+-ish") == Change { word: "-ish", is_wanted: true }
+expect parse_change("-tap") == Change { word: "tap", is_wanted: false }
+expect parse_change("tap") fails Problem.no_sign
+expect parse_change("+") fails Problem.empty
 expect parse("Crème brûlée 2") == "Crème brûlée 2"
 expect parse("") fails Problem.empty
 expect parse([0xc3]) fails Problem.not_utf8

@@ -26,3 +26,6 @@ expect 0 'tap\ntop' lists/answers fill 't?p'
 expect 0 'top\ntops' lists/answers rack 'sot?'
 expect 0 '' lists/answers compact
 expect 0 'ok' lists/answers check
+printf '+tip\n-tops\n' > changes
+expect 0 'added 1, removed 1' lists/answers apply changes
+expect 0 'tap\ntip\ntop' lists/answers list
