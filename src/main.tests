@@ -1,5 +1,8 @@
 // These tests run the real main on a simulated machine.
-import server/scenarios { CommandResult, read_file_bytes, run_command, write_file }
+import tasks
+import server/scenarios {
+  CommandResult, check_all_or_nothing, check_concurrent, read_file_bytes, run_command, write_file,
+}
 
 // Runs the scene on a machine where the list `answers` has these words.
 fn with_list(words: Str, scene: fn()) {
@@ -49,7 +52,8 @@ test "an edit that has a bad word, or nothing to do, leaves the file alone" with
 
 test "only create makes a list, and never over another" with scenarios {
   with_list("tap", () => {
-    expect run_command("typo add tap") == refusal(3, `"typo/": no such file or folder`)
+    expect run_command("typo add tap")
+      == refusal(3, "there's no list there, and only `create` makes one")
     expect run_command("answers create") == refusal(3, `"answers/graph": it already exists`)
     expect run_command("answers has tap") == prints("yes tap\n")
   })
@@ -128,5 +132,54 @@ test "apply adds and removes words together, or does nothing" with scenarios {
     expect run_command("answers apply -", input: "-tap\ntop\n")
       == refusal(2, "line 2: a change starts with + or -")
     expect run_command("answers list") == prints("tap\ntip\n")
+  })
+}
+
+// `stats` shows whether the graph is still minimal, and `check` shows the rest of the file.
+const readers: List<Text> = ["answers list", "answers stats", "answers check"]
+
+test "whatever fails, an edit in place is all or nothing" with scenarios {
+  with_list(
+    "tap top",
+    () => check_all_or_nothing("answers apply -", input: "+taps\n-top\n", reads: readers),
+  )
+}
+
+test "whatever fails, an edit that grows the file is all or nothing" with scenarios {
+  with_list("tap top", () => check_all_or_nothing("answers add {long_word()}", reads: readers))
+}
+
+test "whatever fails, an edit that shrinks the file is all or nothing" with scenarios {
+  with_list("tap {long_word()}", () => {
+    check_all_or_nothing("answers remove {long_word()}", reads: readers)
+  })
+}
+
+test "whatever fails, a new list is whole or missing" with scenarios {
+  scenarios.run(main, autostart: false, () => check_all_or_nothing("answers create", reads: [
+    "answers stats",
+  ]))
+}
+
+table Concurrent | arguments: Str {
+  add            | "answers add taps"
+  remove         | "answers remove top taps"
+  compact        | "answers compact"
+  list           | "answers list"
+}
+
+test "two commands at once act as if one ran after the other" (
+  first: Concurrent,
+  second: Concurrent,
+) with scenarios {
+  with_list("tap top", () => check_concurrent(first.arguments, second.arguments, reads: readers))
+}
+
+test "five authors who edit at once lose nothing" with scenarios {
+  with_list("tap", () => {
+    results = simulate(only: [], () => tasks.map_index(5, i => run_command("answers add tap{i}")))
+    expect results.all(result => result == prints("added 1, removed 0\n"))
+    expect run_command("answers list") == prints("tap\ntap0\ntap1\ntap2\ntap3\ntap4\n")
+    expect run_command("answers check") == prints("ok\n")
   })
 }

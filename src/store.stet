@@ -4,6 +4,8 @@ import io
 import ./journal
 import ./pager { Pager }
 
+pub data NoList {}
+
 fn graph_path(folder: Path) -> Path { "{folder}/graph" }
 
 fn journal_path(folder: Path) -> Path { "{folder}/journal" }
@@ -18,10 +20,10 @@ pub fn create(folder: Path, take pager: Pager) {
 
 // Calls `f` on the committed pages, which no other command changes meanwhile.
 pub fn read<T: Owned, E>(folder: Path, f: fn(edit Pager) -> T fails E) -> T {
-  var lock = io.lock("{folder}/", shared: true)
+  var lock = lock_list(folder, shared: true)
   if io.exists(journal_path(folder)) {
     _ = take lock
-    lock = io.lock("{folder}/")
+    lock = lock_list(folder, shared: false)
     recover(folder)
   }
 
@@ -33,7 +35,7 @@ pub fn read<T: Owned, E>(folder: Path, f: fn(edit Pager) -> T fails E) -> T {
 
 // Calls `f` on the committed pages, and commits its changes unless it fails.
 pub fn update<T: Owned, E>(folder: Path, f: fn(edit Pager) -> T fails E) -> T {
-  _lock = io.lock("{folder}/")
+  _lock = lock_list(folder, shared: false)
   recover(folder)
 
   var pager = Pager.open(io.open(graph_path(folder)))
@@ -47,6 +49,13 @@ pub fn update<T: Owned, E>(folder: Path, f: fn(edit Pager) -> T fails E) -> T {
   }
 
   result
+}
+
+// A `create` that was stopped may leave an empty folder, which is no more a list than a missing
+// one.
+fn lock_list(folder: Path, shared: Bool) -> io.Lock {
+  if not io.exists(graph_path(folder)) { fail NoList {} }
+  io.lock("{folder}/", shared: shared)
 }
 
 // The caller holds the exclusive lock, so any journal is from a commit that has stopped.
