@@ -1,6 +1,8 @@
 // These damage pages in memory, as a bug would, so no checksum gives the damage away.
 import system { FakeDisk }
+import ./compaction
 import ./graph { Batch, Change }
+import ./search { Everything }
 import ./state { StateId }
 
 with Fs, Disk, FileInfo, FileControl = FakeDisk.new()
@@ -80,4 +82,29 @@ test "a live state on a free list is found" {
   id = after(edit pager, "a")
   pager.set32(layout.free_list_link(1), id)
   expect problem(edit pager) == "two things overlap at byte {slots.address(id)}"
+}
+
+test "a total that the file has no room for is found" {
+  var pager = sample()
+  layout.set(edit pager, :state_count, 1 << 40)
+  expect problem(edit pager) == "its header's state_count is out of range"
+}
+
+// The sample uses only the first bytes of each page.
+type Offset = Int where 0 <= it < 140
+
+test "no job panics or hangs on a wrong byte" (page: u8, offset: Offset, value: u8) {
+  var pager = sample()
+  pager.write(Int(page) % pager.page_count() * page_size + offset, [value])
+  {
+    match each(0..4) {
+      0 => check(edit pager)
+      1 => search.each_word(edit pager, Everything {}, _ => {})
+      2 => compaction.compact(edit pager)
+      else => {
+        set_words(edit pager, ["axe", "bx", "dogs"], true)
+        set_words(edit pager, ["ax", "by"], false)
+      }
+    }
+  } catch Damaged(_) {}
 }

@@ -77,6 +77,8 @@ fn Draft.move_to(edit self, edit pager: Pager, word: [u8]) {
   shared = word.common_prefix(@labels).size
   while @labels.size > shared and @labels.pop() is some(label) {
     child = replace(edit @tip, @parents.pop() else panic("each label has a parent"))
+
+    // allow(slow-guard): `link` goes over the steps anyway
     if close(edit pager, child) is some(id) { @tip.link(label, id) }
   }
 

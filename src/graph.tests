@@ -1,6 +1,8 @@
+import io
 import random
 import system { FakeDisk }
 import ./audit
+import ./journal
 import ./model { Spelling, fewest_states, spell }
 
 with Fs, Disk, FileInfo, FileControl = FakeDisk.new()
@@ -102,4 +104,21 @@ test "a long run of edits to a crowded list, which ends with nothing left" (seed
 
   apply_to_both(edit pager, edit words, words.map(word => remove(word)))
   expect layout.get(edit pager, :used_bytes) == 0
+}
+
+test "edits to a file of many pages, through a cache of one" {
+  var rng = random.new(1), words = Set<Text>()
+  io.save("graph", new().into_bytes())
+  for _ in 0..3 {
+    var changes = words.keys().filter(_ => rng.below(4) == 0).map(word => remove(word))
+    for _ in 0..400 { changes.push(add(rng.below(1 << 24).hex(1))) }
+
+    var pager = Pager.open(io.open("graph"), cache_pages: 1)
+    apply_to_both(edit pager, edit words, changes)
+    journal.commit("journal", io.open_to_write("graph"), pager)
+  }
+
+  var saved = Pager.open(io.open("graph"), cache_pages: 1)
+  expect saved.page_count() > 8
+  expect_exactly(edit saved, words.keys())
 }

@@ -1,5 +1,5 @@
 // Where the graph keeps its totals and the starts of its lists, in the header page.
-import ./pager { Damaged, Pager, user_header_at }
+import ./pager { Damaged, Pager, page_size, user_header_at }
 import ./state { max_steps }
 
 // Each of these takes eight bytes.
@@ -25,8 +25,11 @@ pub fn free_list_link(step_count: Size) -> Size {
 // Returns the address of the link to one of the lookup table's directory pages.
 pub fn directory_link(index: Size) -> Size { directories_at + 4 * index }
 
+// Only the words can outnumber the file's bytes. Loops rely on this limit to end in a damaged file.
 pub fn get(edit pager: Pager, field: Field) -> Size {
-  Size.of(pager.get64(user_header_at + 8 * Int(field))) else fail out_of_range(field)
+  value = Size.of(pager.get64(user_header_at + 8 * Int(field))) else fail out_of_range(field)
+  if field != :word_count and value > pager.page_count() * page_size { fail out_of_range(field) }
+  value
 }
 
 pub fn set(edit pager: Pager, field: Field, value: Size) {
