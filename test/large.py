@@ -1,0 +1,106 @@
+#!/usr/bin/env python3
+"""Compares the built program, $PROGRAM, with a Python set on a large list, on a very long word, and
+after edits that are really killed. It runs in an empty folder."""
+import collections
+import os
+import random
+import re
+import subprocess
+import time
+
+PROGRAM = os.environ["PROGRAM"]
+LETTERS = "etaoinshrdlcumwfgypbvkjxqzé字"
+ENDINGS = ["", "s", "ed", "ing", "er", "ers", "ly", "ness"]
+rng = random.Random(1)
+stems = ["".join(rng.choices(LETTERS, k=rng.randint(2, 8))) for _ in range(150_000)]
+
+
+def random_words(count):
+    return {rng.choice(stems) + rng.choice(ENDINGS) for _ in range(count)}
+
+
+def run(*arguments, lines=()):
+    text = "".join(line + "\n" for line in lines)
+    done = subprocess.run([PROGRAM, "list", *arguments], input=text.encode(), stdout=subprocess.PIPE)
+    assert done.returncode == 0, (arguments, done.returncode)
+    return done.stdout.decode().splitlines()
+
+
+def stat(name):
+    return int(dict(line.rsplit(" ", 1) for line in run("stats"))[name])
+
+
+def fewest_states(words):
+    """Builds a plain trie, and counts its different subtrees."""
+    trie, seen = {}, {}
+    for word in words:
+        node = trie
+        for byte in word.encode():
+            node = node.setdefault(byte, {})
+        node[-1] = {}
+
+    def number(node):
+        key = tuple((label, label < 0 or number(child)) for label, child in sorted(node.items()))
+        return seen.setdefault(key, len(seen))
+
+    number(trie)
+    return len(seen)
+
+
+def expect_words(words):
+    assert run("list") == sorted(words)
+    assert run("check") == ["ok"]
+
+
+def edit_and_search():
+    words = random_words(600_000)
+    assert run("add", "--from", "-", lines=words) == [f"added {len(words)}, removed 0"]
+    expect_words(words)
+
+    ordered = sorted(words)
+    assert run("fill", "?é??s") == [word for word in ordered if re.fullmatch(".é..s", word)]
+    tiles = collections.Counter("retains字")
+    assert run("rack", "retains字??") == [
+        word for word in ordered if sum((collections.Counter(word) - tiles).values()) <= 2
+    ]
+
+    full_size = stat("file bytes")
+    gone = set(rng.sample(ordered, len(words) * 4 // 5))
+    run("remove", "--from", "-", lines=gone)
+    words -= gone
+    expect_words(words)
+    assert stat("states") == fewest_states(words)
+    assert stat("file bytes") < full_size
+    return words
+
+
+def kill_during_commits(words):
+    for delay in [0, 0.001, 0.002, 0.005, 0.02]:
+        added = random_words(20_000)
+        with open("added", "w", encoding="utf-8") as file:
+            file.write("\n".join(added))
+        edit = subprocess.Popen([PROGRAM, "list", "add", "-f", "added"], stdout=subprocess.DEVNULL)
+        while edit.poll() is None and not os.path.exists("list/journal"):
+            pass
+        time.sleep(delay)
+        edit.kill()
+        edit.wait()
+
+        # The edit has happened exactly if its journal is gone.
+        if not os.path.exists("list/journal"):
+            words = words | added
+        expect_words(words)
+    return words
+
+
+def edit_a_long_word(words):
+    long_word = "ab字" * 200_000
+    run("add", "--from", "-", lines=[long_word])
+    expect_words(words | {long_word})
+    run("remove", "--from", "-", lines=words | {long_word})
+    expect_words([])
+    assert stat("file bytes") == 3 * 4096
+
+
+run("create")
+edit_a_long_word(kill_during_commits(edit_and_search()))
