@@ -47,6 +47,13 @@ table Exit    | code: u8 {
   damaged     | 4
 }
 
+// Bytes that aren't UTF-8 arrive escaped as other letters, so this goes back to what was typed.
+fn parse_argument(argument: Str) -> Text {
+  words.parse(system.raw_name_bytes(argument)) catch problem {
+    fail BadInput { message: problem.message }
+  }
+}
+
 // Calls `f` on each line that isn't empty.
 fn each_line(file: cli.FileOrDash, f: fn([u8]) fails words.Problem) {
   var number = 0
@@ -66,10 +73,7 @@ fn each_line(file: cli.FileOrDash, f: fn([u8]) fails words.Problem) {
 // All the input is read before the list is locked, so it can be piped from a search of that list.
 fn Given.each_word(self, f: fn(take Text)) {
   if @words.is_empty() and @from is none { fail BadInput { message: "give a WORD or --from FILE" } }
-  for word in @words {
-    f(words.parse(word) catch problem { fail BadInput { message: problem.message } })
-  }
-
+  for word in @words { f(parse_argument(word)) }
   if @from is some(file) { each_line(file, line => f(words.parse(line))) }
 }
 
@@ -108,8 +112,7 @@ fn test_words(list: Path, given: Given) -> Exit {
   if answers.has(false) { :not_found } else { :done }
 }
 
-// Returns whether there were any.
-fn print_words<F: Filter + Copy>(list: Path, filter: F) -> Bool {
+fn print_words<F: Filter + Copy>(list: Path, filter: F) -> Exit {
   var is_found = false
   store.read(list, (edit pager) => io.with_stdout(print => {
     search.each_word(edit pager, filter, word => {
@@ -119,7 +122,7 @@ fn print_words<F: Filter + Copy>(list: Path, filter: F) -> Bool {
     })
   }))
 
-  is_found
+  if is_found { :done } else { :not_found }
 }
 
 fn describe(edit pager: Pager) -> Text {
@@ -137,9 +140,9 @@ fn run(list: Path, command: Command) -> Exit {
     :remove(given) => edit_list(list, given.batch(is_wanted: false))
     :apply(file) => edit_list(list, read_changes(file))
     :has(given) => return test_words(list, given)
-    :list => _ = print_words(list, Everything {})
-    :fill(text) => if not print_words(list, Pattern.new(text)) { return :not_found }
-    :rack(text) => if not print_words(list, Rack.new(text)) { return :not_found }
+    :list => _ = print_words(list, Everything {})  // An empty list is no failure.
+    :fill(text) => return print_words(list, Pattern.new(parse_argument(text)))
+    :rack(text) => return print_words(list, Rack.new(parse_argument(text)))
     :stats => io.write_stdout(store.read(list, (edit pager) => describe(edit pager)))
     :compact => store.update(list, (edit pager) => compaction.compact(edit pager))
     :check => {
