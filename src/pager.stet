@@ -1,6 +1,5 @@
 // A file of checksummed pages. Changed pages stay in memory until the journal writes them.
 import crc
-import hint
 import io
 
 pub const page_size = 4096
@@ -74,7 +73,6 @@ fn Pager.load(edit self, number: Size) {
 }
 
 fn Pager.fetch(edit self, number: Size) {
-  hint.no_inline()
   bytes = read_page(@file else panic("without a file, every page is in memory"), number)
   if not is_intact(number, bytes) { fail Damaged { problem: "page {number} fails its checksum" } }
 
