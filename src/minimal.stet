@@ -40,6 +40,7 @@ pub fn is_minimal(states: [State]) -> Bool {
 
   var seen = Set<State>()
   for id, each in states {
+    // The states so far pass, and `seen` has just those.
     invariant is_reduced(states[..id])
     invariant every other: State { seen.has(other) == states[..id].has(other) }
 
@@ -113,6 +114,4 @@ proof fn follow(states: [State], id: Int, label: u8, rest: [u8]) {
   require 0 <= id < states.size
   claim accepts(states, id, [label] + rest)
     == (states[id].target(label) is some(target) and accepts(states, target, rest))
-
-  prove ([label] + rest)[1..] == rest
 }

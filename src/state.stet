@@ -30,8 +30,6 @@ pub fn State.of(is_final: Bool, take steps: List<Step>) -> State? {
   claim if result is some(state) { state.is_final == is_final and state.steps == old steps }
 
   for i in 1..steps.size {
-    invariant is_in_order(steps[..min(i, steps.size)])
-
     if steps[i - 1].label >= steps[i].label { return none }
   }
 
