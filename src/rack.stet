@@ -10,6 +10,8 @@ pub type Rack { left: Map<Char, Size>, played: List<Char> = [], tiles: ProofOnly
   }
 
 pub fn Rack.new(text: Str) -> Rack {
+  claim result.tiles == text.char_list() and result.played.is_empty()
+
   tiles = text.char_list()
   var left = Map<Char, Size>()
   for at, tile in tiles {
@@ -46,6 +48,7 @@ pub Rack is Filter {
   }
 
   fn pop(edit self) {
+    claim @played == (old @played)[..old @played.size - 1]
     claim @tiles == old @tiles
 
     tile = @played.pop() else panic("only a letter that was pushed is popped")
