@@ -11,3 +11,19 @@
 4. An edit happens completely or not at all, whenever the program or the power stops, and an edit that was reported as done is never lost.
 5. A search lists every word that fits, once, and no other.
 6. A damaged file is reported, and never read as a different list.
+
+## Other rules
+- A word is kept byte for byte, even with spaces at its ends. It can't be empty, and has no longest length. One that starts with `-` goes after `--`.
+- A pattern or a rack has to pass the same checks as a word. In both, `?` is always a blank, and a `?` in a word needs one.
+- A letter is one Unicode code point, so an accent that's written separately is a letter of its own.
+- Steps are bytes of UTF-8, so the states that `stats` counts include those inside a letter outside ASCII. An empty list has none.
+- Searches print words in order of their code points. A rack's words needn't use all its tiles.
+- In an input file, empty lines are skipped, and CR LF and a byte-order mark are allowed. One bad line refuses the whole command.
+- Adding a word that's there, or removing one that isn't, is no error and isn't counted. If `apply` names a word twice, the last line counts.
+- `list` exits with 0 even if the list is empty.
+- An edit that exits with 3 may have been committed, as when only its report was lost. Running it again is safe.
+- Freed space is used again. An edit that leaves over a quarter of the file free also packs it, and needs disk room for a copy of the file meanwhile.
+- An edit waits for commands that are reading the list, even one whose output nobody is taking.
+- The file `journal` in a list's folder is part of the list, so copy the whole folder and never delete that file. A journal that's damaged, or is from another graph file, is refused.
+- Recovery needs permission to write, even in a command that only reads.
+- The graph file can be up to 16 GiB, which is as far as its 32-bit links reach. An edit that would pass that is refused.
