@@ -14,7 +14,7 @@ fn pages_filled_with(value: u8, count: Size) -> List<u8> {
 // Changes one of three pages, and adds a fourth.
 fn change_file() {
   var pager = Pager.open(io.open("graph"))
-  pager.write(2 * page_size, [2; usable_size])
+  pager.write(3 * page_size, [2; usable_size])
   pager.write(pager.add_page() * page_size, [2; usable_size])
   commit("journal", io.open_to_write("graph", create: false), pager)
 }
@@ -25,9 +25,10 @@ fn recover() {
   }
 }
 
+// Leaves out the header and the sum page.
 fn first_bytes() -> List<u8> {
   var pager = Pager.open(io.open("graph"))
-  List.filled_by(pager.page_count() - 1, i => pager.view((i + 1) * page_size, 1, page => page[0]))
+  List.filled_by(pager.page_count() - 2, i => pager.view((i + 2) * page_size, 1, page => page[0]))
 }
 
 // Leaves the file changed and its journal still there.
@@ -49,7 +50,7 @@ test "a commit survives a power cut" {
 test "a power cut at any point leaves the old pages or the new ones" {
   io.save("graph", pages_filled_with(1, 3))
   Disk.garbles_torn_writes = true
-  Disk.power_loss_after = each(0..16)
+  Disk.power_loss_after = each(0..17)
   var is_done = true
   change_file() catch _ { is_done = false }
   Disk.restart(each(0..10))

@@ -1,5 +1,6 @@
 import system { FakeDisk }
 import ./state { State }
+import ./sums
 
 with Fs, Disk, FileInfo, FileControl = FakeDisk.new()
 
@@ -53,13 +54,14 @@ test "the table grows into a second directory page" {
     _ = add_bucket(edit pager)
   }
 
-  expect pager.page_count() == 1 + 2 + links_per_page + 1
+  expect pager.page_count() == 1 + 3 + 2 + links_per_page + 1  // Three are sum pages.
   expect bucket_link(edit pager, last) == (pager.page_count() - 1) * page_size
 }
 
 test "the header has room for the directories of the largest file" {
   most_buckets = pager.max_pages * page_size / slots.size_for(0) / states_per_bucket
-  expect layout.directory_link(most_buckets / links_per_page / links_per_page) + 4 <= usable_size
+  expect layout.directory_link(most_buckets / links_per_page / links_per_page) + 4
+    <= sums.header_sums_at
 }
 
 test "a chain that loops is reported" {

@@ -62,10 +62,40 @@ test "only create makes a list, and never over another" with scenarios {
 test "a damaged list is reported" with scenarios {
   with_list("tap", () => {
     var bytes = read_file_bytes("answers/graph") else panic("the list was created")
-    bytes[3 * pager.page_size + 10] ^= 1
+    bytes[4 * pager.page_size + 10] ^= 1
     write_file("answers/graph", bytes)
     expect run_command("answers {each("has", "add", "remove")} tap")
-      == refusal(4, "the list is damaged: page 3 fails its checksum")
+      == refusal(4, "the list is damaged: page 4 fails its checksum")
+  })
+}
+
+// Returns the file with one page as it was before.
+fn with_old_page(before: [u8], after: [u8], number: Size) -> List<u8> {
+  (start, end) = (number * pager.page_size, (number + 1) * pager.page_size)
+  concat([after[..start], before[start..end], after[end..]])
+}
+
+fn graph_file() -> List<u8> {
+  read_file_bytes("answers/graph") else panic("the list was created")
+}
+
+test "a page that's out of date is reported, and packing doesn't hide it" with scenarios {
+  with_list("tap top", () => {
+    before = graph_file()
+    _ = run_command("answers apply -", input: "+tip\n-tap\n")
+
+    // These are the header, the sum page and the page of states.
+    (stale, reported, recorder) = each((0, 1, 0), (1, 1, 0), (4, 4, 1))
+    mixed = with_old_page(before, graph_file(), stale)
+    write_file("answers/graph", mixed)
+    for command in ["list", "has tap", "fill t?p", "rack tap", "add a", "compact", "check"] {
+      expect run_command("answers {command}") == refusal(
+        4,
+        "the list is damaged: page {reported} is from another commit than page {recorder}",
+      )
+    }
+
+    expect graph_file() == mixed
   })
 }
 
@@ -95,7 +125,7 @@ test "a rack spells words from some of its tiles" with scenarios {
 test "stats gives the totals, and check passes" with scenarios {
   with_list("tap taps top tops", () => {
     expect run_command("answers stats")
-      == prints("words 4\nstates 5\nfile bytes 16384\nfree bytes 0\n")
+      == prints("words 4\nstates 5\nfile bytes 20480\nfree bytes 0\n")
     expect run_command("answers check") == prints("ok\n")
   })
 }
@@ -105,11 +135,11 @@ fn long_word() -> Text { "z".repeat(1000) }
 
 test "the file shrinks by itself once over a quarter of it is free" with scenarios {
   with_list("tap {long_word()}", () => {
-    expect run_command("answers stats").stdout.contains("file bytes 28672\n")
+    expect run_command("answers stats").stdout.contains("file bytes 32768\n")
     expect run_command("answers remove {long_word()}") == prints("added 0, removed 1\n")
     expect run_command("answers stats")
-      == prints("words 1\nstates 4\nfile bytes 16384\nfree bytes 0\n")
-    expect read_file_bytes("answers/graph")?.size == 16384
+      == prints("words 1\nstates 4\nfile bytes 20480\nfree bytes 0\n")
+    expect read_file_bytes("answers/graph")?.size == 20480
     expect run_command("answers list") == prints("tap\n")
   })
 }
@@ -118,10 +148,10 @@ test "compact gives back a smaller amount" with scenarios {
   with_list("tap", () => {
     _ = run_command("answers remove tap")
     expect run_command("answers stats")
-      == prints("words 0\nstates 0\nfile bytes 16384\nfree bytes 60\n")
+      == prints("words 0\nstates 0\nfile bytes 20480\nfree bytes 60\n")
     expect run_command("answers compact") == prints("")
     expect run_command("answers stats")
-      == prints("words 0\nstates 0\nfile bytes 12288\nfree bytes 0\n")
+      == prints("words 0\nstates 0\nfile bytes 16384\nfree bytes 0\n")
   })
 }
 

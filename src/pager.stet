@@ -1,6 +1,7 @@
 // A file of checksummed pages. Changed pages stay in memory until the journal writes them.
 import crc
 import io
+import ./sums
 
 pub const page_size = 4096
 pub const usable_size = page_size - 4  // The checksum comes last.
@@ -9,8 +10,9 @@ pub const usable_size = page_size - 4  // The checksum comes last.
 pub const max_pages = 1 << 22
 const default_cache_pages = 1 << 16
 
-// Page 0 is the header. It starts with these, and the pager's user has the rest.
-const magic = "WRDGRPH1"
+// Page 0 is the header. It starts with these and ends with checksums, and the pager's user has the
+// rest.
+const magic = "WRDGRPH2"
 const page_count_at = 8
 const revision_at = 12
 pub const user_header_at = 20
@@ -29,6 +31,10 @@ pub type Pager {
   cache_pages: Size = default_cache_pages,
 }
 
+fn blank_page() -> Page {
+  Page { bytes: List.filled(page_size, u8(0)), is_changed: true }
+}
+
 // The sum starts from the page's number, so that a page in the wrong place is caught too.
 fn checksum(number: Size, bytes: [u8]) -> u32 { crc.crc32c(u32(number), bytes[..usable_size]) }
 
@@ -44,12 +50,12 @@ pub fn read_page(file: io.File, number: Size) -> List<u8> {
 
 // Returns a pager that has just a header, and no file yet.
 pub fn Pager.new() -> Pager {
-  var header = List.filled(page_size, u8(0))
-  header[..magic.size].copy_from(magic)
-  Pager { file: none, saved_page_count: 0, pages: [Page { bytes: header, is_changed: true }] }
+  var header = blank_page()
+  header.bytes[..magic.size].copy_from(magic)
+  Pager { file: none, saved_page_count: 0, pages: [header] }
 }
 
-// Keeps at most `cache_pages` unchanged pages in memory.
+// Keeps the header in memory, and at most `cache_pages` other unchanged pages.
 pub fn Pager.open(take file: io.File, cache_pages: Size = default_cache_pages) -> Pager {
   header = read_page(file, 0)
   if not header.starts_with(magic) { fail Damaged { problem: "it isn't a word graph file" } }
@@ -60,7 +66,13 @@ pub fn Pager.open(take file: io.File, cache_pages: Size = default_cache_pages) -
     fail Damaged { problem: "its size isn't the {count} pages that its header gives" }
   }
 
-  Pager { file, saved_page_count: count, pages: List.filled(count, Page {}), cache_pages }
+  var pages = List.filled(count, Page {})
+  pages[0].bytes = header
+  var pager = Pager { file, saved_page_count: count, pages, cache_pages }
+
+  // Every commit changes one of these, so they show whether the header itself is out of date.
+  for number in 1..count by sums.region_size { pager.load(number) }
+  pager
 }
 
 pub fn Pager.page_count(self) -> Size { @pages.size }
@@ -75,6 +87,12 @@ fn Pager.load(edit self, number: Size) {
 fn Pager.fetch(edit self, number: Size) {
   bytes = read_page(@file else panic("without a file, every page is in memory"), number)
   if not is_intact(number, bytes) { fail Damaged { problem: "page {number} fails its checksum" } }
+
+  place = sums.place_of(number)
+  @load(place.page)
+  if @pages[place.page].bytes.load_le32(place.offset) != bytes.load_le32(usable_size) {
+    fail Damaged { problem: "page {number} is from another commit than page {place.page}" }
+  }
 
   if @loaded.size >= @cache_pages and @loaded.pop_front() is some(oldest) {
     if not @pages[oldest].is_changed { @pages[oldest] = Page {} }
@@ -114,8 +132,11 @@ pub fn Pager.set64(edit self, address: Size, value: u64) { @write(address, value
 
 // Adds a page of zeros, and returns its number.
 pub fn Pager.add_page(edit self) -> Size {
+  claim if succeeds { not sums.is_sum_page(result) }
+
   if @pages.size >= max_pages { fail TooLarge {} }
-  @pages.push(Page { bytes: List.filled(page_size, u8(0)), is_changed: true })
+  if sums.is_sum_page(@pages.size) { @pages.push(blank_page()) }
+  @pages.push(blank_page())
   @pages.size - 1
 }
 
@@ -132,13 +153,20 @@ pub fn Pager.seal(edit self) -> List<Size> {
   @set32(page_count_at, u32(@pages.size))
   @set64(revision_at, @get64(revision_at) +% 1)
 
+  // Recording a page's checksum changes an earlier page, so this goes from the end back.
   var changed = List<Size>()
-  for number, edit page in @pages {
-    if not page.is_changed { continue }
-    page.bytes.store_le32(usable_size, checksum(number, page.bytes))
+  for number in reverse 0..@pages.size {
+    if not @pages[number].is_changed { continue }
+    sum = checksum(number, @pages[number].bytes)
+    @pages[number].bytes.store_le32(usable_size, sum)
     changed.push(number)
+    if number > 0 {
+      place = sums.place_of(number)
+      @set32(place.page * page_size + place.offset, sum)
+    }
   }
 
+  changed.reverse()
   changed
 }
 

@@ -50,7 +50,7 @@ test "a freed slot is used again by a state of its size" {
 test "a slot doesn't cross into the next page" {
   var pager = Pager.new()
   ids = List.filled_by(4, _ => allocate(edit pager, state_with(256, 5).encode()))
-  expect ids.map(id => address(id) / page_size) == [1, 1, 1, 2]
+  expect ids.map(id => address(id) / page_size) == [2, 2, 2, 3]
 }
 
 test "a reference count can't reach zero or rise from it" {

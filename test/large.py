@@ -1,6 +1,7 @@
 #!/usr/bin/env python3
 """Compares the built program, $PROGRAM, with a Python set on a large list, on a very long word, and
-after edits that are really killed. It runs in an empty folder."""
+after edits that are really killed, and puts back pages that are out of date. It runs in an empty
+folder."""
 import collections
 import os
 import random
@@ -93,14 +94,45 @@ def kill_during_commits(words):
     return words
 
 
+def read_graph():
+    with open("list/graph", "rb") as file:
+        return file.read()
+
+
+def put_back_old_pages(words):
+    """Adds a word, and undoes the write to each changed page in turn, as a lost write would."""
+    os.mkdir("mixed")
+    for word in sorted(random_words(4) - words):
+        before = read_graph()
+        run("add", word)
+        words = words | {word}
+        after = read_graph()
+        listing = "".join(each + "\n" for each in sorted(words)).encode()
+        for start in range(0, len(before), 4096):
+            end = start + 4096
+            if before[start:end] == after[start:end]:
+                continue
+            with open("mixed/graph", "wb") as file:
+                file.write(after[:start] + before[start:end] + after[end:])
+            assert subprocess.run([PROGRAM, "mixed", "check"], capture_output=True).returncode == 4
+
+            # A command that doesn't need the page may succeed, but only with the right words.
+            for _ in ["as it is", "after packing"]:
+                done = subprocess.run([PROGRAM, "mixed", "list"], capture_output=True)
+                assert listing.startswith(done.stdout)
+                assert done.returncode == (0 if done.stdout == listing else 4)
+                subprocess.run([PROGRAM, "mixed", "compact"], capture_output=True)
+    return words
+
+
 def edit_a_long_word(words):
     long_word = "ab字" * 200_000
     run("add", "--from", "-", lines=[long_word])
     expect_words(words | {long_word})
     run("remove", "--from", "-", lines=words | {long_word})
     expect_words([])
-    assert stat("file bytes") == 3 * 4096
+    assert stat("file bytes") == 4 * 4096
 
 
 run("create")
-edit_a_long_word(kill_during_commits(edit_and_search()))
+edit_a_long_word(kill_during_commits(put_back_old_pages(edit_and_search())))
