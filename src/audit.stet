@@ -7,7 +7,6 @@ import ./pager { Damaged, Pager, page_size }
 import ./slots
 import ./snapshot { Snapshot }
 import ./state { State, max_steps }
-import ./sums
 
 // Fails with the first thing that's wrong.
 pub fn check(edit pager: Pager) {
@@ -67,7 +66,7 @@ fn check_space(edit pager: Pager, live: Snapshot) {
   var taken = BitSet.new(), used_bytes = 0, free_bytes = 0
   for address in lookup.page_addresses(edit pager) { occupy(edit taken, pager, address, page_size) }
   for number in 0..pager.page_count() {
-    if sums.is_sum_page(number) { occupy(edit taken, pager, number * page_size, page_size) }
+    if pager.is_sum_page(number) { occupy(edit taken, pager, number * page_size, page_size) }
   }
 
   fresh = layout.get(edit pager, :fresh_slot)

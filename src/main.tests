@@ -1,4 +1,5 @@
 // These tests run the real main on a simulated machine.
+import crc
 import tasks
 import server/scenarios {
   CommandResult, check_all_or_nothing, check_concurrent, read_file_bytes, run_command, write_file,
@@ -189,6 +190,47 @@ test "whatever fails, a new list is whole or missing" with scenarios {
   scenarios.run(main, autostart: false, () => check_all_or_nothing("answers create", reads: [
     "answers stats",
   ]))
+}
+
+// The first release wrote this file, which has "café", "tap" and "top", and no sum pages.
+const first_format: [u8] = embed "golden/first_format.graph"
+
+fn with_first_format(scene: fn()) {
+  with_list("", () => {
+    write_file("answers/graph", first_format)
+    scene()
+  })
+}
+
+test "any command upgrades a list of the first format" with scenarios {
+  with_first_format(() => {
+    expect run_command("answers {each("has tap", "add tap", "check")}").exit_code == 0
+    expect graph_file().starts_with("WRDGRPH2")
+    expect run_command("answers add tip") == prints("added 1, removed 0\n")
+    expect run_command("answers list") == prints("café\ntap\ntip\ntop\n")
+    expect run_command("answers check") == prints("ok\n")
+  })
+}
+
+test "a list of the first format with a page out of date isn't upgraded" with scenarios {
+  with_list("", () => {
+    // Page 2 has the lookup table's one page of buckets, and this is how it began.
+    var stale = copy first_format
+    edit page = stale[2 * pager.page_size..3 * pager.page_size]
+    page.fill(0)
+    page.store_le32(pager.usable_size, crc.crc32c(2, page[..pager.usable_size]))
+    write_file("answers/graph", stale)
+    expect run_command("answers {each("list", "compact")}").exit_code == 4
+    expect graph_file() == stale
+  })
+}
+
+test "whatever fails, an upgrade keeps the words" with scenarios {
+  with_first_format(() => check_all_or_nothing("answers add tip", reads: readers))
+}
+
+test "two commands at once upgrade a list once" with scenarios {
+  with_first_format(() => check_concurrent("answers list", "answers add tip", reads: readers))
 }
 
 table Concurrent | arguments: Str {

@@ -13,6 +13,7 @@ const default_cache_pages = 1 << 16
 // Page 0 is the header. It starts with these and ends with checksums, and the pager's user has the
 // rest.
 const magic = "WRDGRPH2"
+const first_format_magic = "WRDGRPH1"  // That format has no sum pages.
 const page_count_at = 8
 const revision_at = 12
 pub const user_header_at = 20
@@ -26,6 +27,7 @@ type Page { bytes: List<u8> = [], is_changed: Bool = false }
 pub type Pager {
   file: io.File?,
   pub readonly saved_page_count: Size,
+  has_sums: Bool = true,
   pages: List<Page>,
   loaded: Deque<Size> = Deque(),  // pages that were read from the file, oldest first
   cache_pages: Size = default_cache_pages,
@@ -48,6 +50,9 @@ pub fn read_page(file: io.File, number: Size) -> List<u8> {
     else fail Damaged { problem: "page {number} is missing" }
 }
 
+// Such a file can be read, but it has to be cleared before it's committed.
+pub fn is_first_format(header: [u8]) -> Bool { header.starts_with(first_format_magic) }
+
 // Returns a pager that has just a header, and no file yet.
 pub fn Pager.new() -> Pager {
   var header = blank_page()
@@ -58,7 +63,11 @@ pub fn Pager.new() -> Pager {
 // Keeps the header in memory, and at most `cache_pages` other unchanged pages.
 pub fn Pager.open(take file: io.File, cache_pages: Size = default_cache_pages) -> Pager {
   header = read_page(file, 0)
-  if not header.starts_with(magic) { fail Damaged { problem: "it isn't a word graph file" } }
+  has_sums = not is_first_format(header)
+  if has_sums and not header.starts_with(magic) {
+    fail Damaged { problem: "it isn't a word graph file" }
+  }
+
   if not is_intact(0, header) { fail Damaged { problem: "page 0 fails its checksum" } }
 
   count = Int(header.load_le32(page_count_at))
@@ -68,7 +77,7 @@ pub fn Pager.open(take file: io.File, cache_pages: Size = default_cache_pages) -
 
   var pages = List.filled(count, Page {})
   pages[0].bytes = header
-  var pager = Pager { file, saved_page_count: count, pages, cache_pages }
+  var pager = Pager { file, saved_page_count: count, has_sums, pages, cache_pages }
 
   // Every commit changes one of these, so they show whether the header itself is out of date.
   for number in 1..count by sums.region_size { pager.load(number) }
@@ -76,6 +85,8 @@ pub fn Pager.open(take file: io.File, cache_pages: Size = default_cache_pages) -
 }
 
 pub fn Pager.page_count(self) -> Size { @pages.size }
+
+pub fn Pager.is_sum_page(self, number: Size) -> Bool { @has_sums and sums.is_sum_page(number) }
 
 pub fn Pager.is_changed(self) -> Bool { @pages.any(page => page.is_changed) }
 
@@ -87,12 +98,7 @@ fn Pager.load(edit self, number: Size) {
 fn Pager.fetch(edit self, number: Size) {
   bytes = read_page(@file else panic("without a file, every page is in memory"), number)
   if not is_intact(number, bytes) { fail Damaged { problem: "page {number} fails its checksum" } }
-
-  place = sums.place_of(number)
-  @load(place.page)
-  if @pages[place.page].bytes.load_le32(place.offset) != bytes.load_le32(usable_size) {
-    fail Damaged { problem: "page {number} is from another commit than page {place.page}" }
-  }
+  if @has_sums { @check_is_current(number, bytes.load_le32(usable_size)) }
 
   if @loaded.size >= @cache_pages and @loaded.pop_front() is some(oldest) {
     if not @pages[oldest].is_changed { @pages[oldest] = Page {} }
@@ -100,6 +106,14 @@ fn Pager.fetch(edit self, number: Size) {
 
   @pages[number].bytes = bytes
   @loaded.push_back(number)
+}
+
+fn Pager.check_is_current(edit self, number: Size, sum: u32) {
+  place = sums.place_of(number)
+  @load(place.page)
+  if @pages[place.page].bytes.load_le32(place.offset) != sum {
+    fail Damaged { problem: "page {number} is from another commit than page {place.page}" }
+  }
 }
 
 // Calls `f` with the bytes from this address to the end of its page, which are at least `size`.
@@ -140,8 +154,11 @@ pub fn Pager.add_page(edit self) -> Size {
   @pages.size - 1
 }
 
-// Drops every page but the header, and zeroes the user's part of that.
+// Drops every page but the header, and zeroes the user's part of that. The file then has the
+// current format.
 pub fn Pager.clear(edit self) {
+  @write(0, magic)
+  @has_sums = true
   @write(user_header_at, [0; usable_size - user_header_at])
   @pages.truncate(1)
   @loaded = Deque()
@@ -150,6 +167,8 @@ pub fn Pager.clear(edit self) {
 // Brings the header and the checksums up to date, and returns the changed pages' numbers in order.
 // The header is always among them, and its revision tells it from that of any earlier commit.
 pub fn Pager.seal(edit self) -> List<Size> {
+  require @has_sums
+
   @set32(page_count_at, u32(@pages.size))
   @set64(revision_at, @get64(revision_at) +% 1)
 

@@ -1,8 +1,10 @@
 // A word list's folder, which holds the graph file and, during a commit, its journal. Commands
 // take turns by locking the folder.
 import io
+import ./audit
+import ./compaction
 import ./journal
-import ./pager { Pager }
+import ./pager { Pager, is_first_format, read_page }
 
 pub data NoList {}
 
@@ -21,10 +23,11 @@ pub fn create(folder: Path, take pager: Pager) {
 // Calls `f` on the committed pages, which no other command changes meanwhile.
 pub fn read<T: Owned, E>(folder: Path, f: fn(edit Pager) -> T fails E) -> T {
   var lock = lock_list(folder, shared: true)
-  if io.exists(journal_path(folder)) {
+  if io.exists(journal_path(folder)) or needs_upgrade(folder) {
     _ = take lock
     lock = lock_list(folder, shared: false)
     recover(folder)
+    upgrade(folder)
   }
 
   var pager = Pager.open(io.open(graph_path(folder)))
@@ -37,6 +40,7 @@ pub fn read<T: Owned, E>(folder: Path, f: fn(edit Pager) -> T fails E) -> T {
 pub fn update<T: Owned, E>(folder: Path, f: fn(edit Pager) -> T fails E) -> T {
   _lock = lock_list(folder, shared: false)
   recover(folder)
+  upgrade(folder)
 
   var pager = Pager.open(io.open(graph_path(folder)))
   result = f(edit pager)
@@ -63,6 +67,22 @@ fn recover(folder: Path) {
   if io.exists(journal_path(folder)) {
     journal.roll_back(journal_path(folder), open_to_write(folder))
   }
+}
+
+fn needs_upgrade(folder: Path) -> Bool {
+  is_first_format(read_page(io.open(graph_path(folder)), 0))
+}
+
+// Packing a file of the first format gives it sum pages. Until then only a full check can tell that
+// a page is out of date, and packing would hide that. The caller holds the exclusive lock.
+fn upgrade(folder: Path) {
+  claim before journal.commit(_, _, _) { audit.check returned _ }
+
+  if not needs_upgrade(folder) { return }
+  var pager = Pager.open(io.open(graph_path(folder)))
+  audit.check(edit pager)
+  compaction.compact(edit pager)
+  journal.commit(journal_path(folder), open_to_write(folder), pager)
 }
 
 fn open_to_write(folder: Path) -> io.File { io.open_to_write(graph_path(folder), create: false) }
