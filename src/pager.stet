@@ -1,9 +1,11 @@
 // A file of checksummed pages. Changed pages stay in memory until the journal writes them.
 import crc
 import io
+import ./memory { cells_of, has_bytes, overwritten, same_outside }
 import ./sums
 
 pub const page_size = 4096
+pub const cells_per_page = page_size / 4
 pub const usable_size = page_size - 4  // The checksum comes last.
 
 // A state's id is 32 bits and counts units of four bytes, so it reaches 16 GiB.
@@ -31,7 +33,44 @@ pub type Pager {
   pages: List<Page>,
   loaded: Deque<Size> = Deque(),  // pages that were read from the file, oldest first
   cache_pages: Size = default_cache_pages,
+  // For proofs: what the file held, and what it holds with this pager's changes.
+  saved: ProofOnly<List<u8>>,
+  current: ProofOnly<List<u8>>,
+  // Every page that has been read from the file was as `saved` has it.
+  pub readonly is_faithful: ProofOnly<Bool> = proof_only(true),
 }
+  claim 0 < @pages.size <= max_pages and @current.size == @pages.size * page_size
+  claim every page in @pages {
+    page.bytes.size == page_size or (page.bytes.is_empty() and not page.is_changed)
+  }
+
+  // The cache is never stale, and never drops a change.
+  claim if @is_faithful {
+    every number, page in @pages {
+      (page.bytes.is_empty() or page.bytes == page_of(@current, number))
+        and (page.is_changed or page_of(@current, number) == page_of(@saved, number))
+    }
+  }
+
+fn no_bytes() -> ProofOnly<List<u8>> { proof_only([]) }
+
+spec fn page_of(bytes: [u8], number: Int) -> [u8] {
+  start = number * page_size
+  if 0 <= start <= bytes.size - page_size { bytes[start..start + page_size] } else { [] }
+}
+
+// Only the cache differs.
+spec fn Pager.has_same_pages(self, earlier: Pager) -> Bool {
+  @current == earlier.current
+    and @follows(earlier)
+    and @pages.size == earlier.pages.size
+    and every number, page in @pages { page.is_changed == earlier.pages[number].is_changed }
+}
+
+pub spec fn Pager.cells(self) -> [u32] { cells_of(@current) }
+
+// A pager that has read a wrong page never becomes faithful again.
+pub spec fn Pager.follows(self, earlier: Pager) -> Bool { earlier.is_faithful or not @is_faithful }
 
 fn blank_page() -> Page {
   Page { bytes: List.filled(page_size, u8(0)), is_changed: true }
@@ -53,15 +92,36 @@ pub fn read_page(file: io.File, number: Size) -> List<u8> {
 // Such a file can be read, but it has to be cleared before it's committed.
 pub fn is_first_format(header: [u8]) -> Bool { header.starts_with(first_format_magic) }
 
+// There's only a header, and the user's part of it is zeros.
+pub spec fn is_blank(cells: [u32]) -> Bool {
+  cells.size == page_size / 4
+    and every cell in user_header_at / 4..usable_size / 4 { cells[cell] == 0 }
+}
+
 // Returns a pager that has just a header, and no file yet.
 pub fn Pager.new() -> Pager {
+  claim result.is_faithful and is_blank(result.cells())
+
   var header = blank_page()
   header.bytes[..magic.size].copy_from(magic)
-  Pager { file: none, saved_page_count: 0, pages: [header] }
+  current: ProofOnly<List<u8>> = proof_only(header.bytes)
+  prove every cell in user_header_at / 4..page_size / 4 { cells_of(current)[cell] == 0 } by {
+    memory.cell_is_four_bytes(current, cell)
+  }
+
+  Pager { file: none, saved_page_count: 0, pages: [header], saved: no_bytes(), current }
 }
 
 // Keeps the header in memory, and at most `cache_pages` other unchanged pages.
-pub fn Pager.open(take file: io.File, cache_pages: Size = default_cache_pages) -> Pager {
+// `contents` stands for whatever the file holds. It doesn't affect a run, so what's proved for each
+// value of it is true of every run.
+pub fn Pager.open(
+  take file: io.File,
+  cache_pages: Size = default_cache_pages,
+  contents: ProofOnly<List<u8>> = no_bytes(),
+) -> Pager {
+  claim if succeeds and result.is_faithful { result.cells() == cells_of(contents) }
+
   header = read_page(file, 0)
   has_sums = not is_first_format(header)
   if has_sums and not header.starts_with(magic) {
@@ -71,13 +131,26 @@ pub fn Pager.open(take file: io.File, cache_pages: Size = default_cache_pages) -
   if not is_intact(0, header) { fail Damaged { problem: "page 0 fails its checksum" } }
 
   count = Int(header.load_le32(page_count_at))
-  if count > max_pages or file.size() != count * page_size {
+  if not 0 < count <= max_pages or file.size() != count * page_size {
     fail Damaged { problem: "its size isn't the {count} pages that its header gives" }
   }
 
+  spec is_right_size = contents.size == count * page_size
+  saved: ProofOnly<List<u8>> =
+    proof_only(if is_right_size { contents } else { repeated_byte(0, count * page_size) })
+  is_faithful: ProofOnly<Bool> = proof_only(is_right_size and header == page_of(contents, 0))
   var pages = List.filled(count, Page {})
   pages[0].bytes = header
-  var pager = Pager { file, saved_page_count: count, has_sums, pages, cache_pages }
+  var pager = Pager {
+    file,
+    saved_page_count: count,
+    has_sums,
+    pages,
+    cache_pages,
+    saved,
+    current: saved,
+    is_faithful,
+  }
 
   // Every commit changes one of these, so they show whether the header itself is out of date.
   for number in 1..count by sums.region_size { pager.load(number) }
@@ -91,11 +164,18 @@ pub fn Pager.is_sum_page(self, number: Size) -> Bool { @has_sums and sums.is_sum
 pub fn Pager.is_changed(self) -> Bool { @pages.any(page => page.is_changed) }
 
 fn Pager.load(edit self, number: Size) {
+  claim @has_same_pages(old self)
+  claim if succeeds { number < @pages.size and not @pages[number].bytes.is_empty() }
+
   if number >= @pages.size { fail Damaged { problem: "a link leads past the last page" } }
   if @pages[number].bytes.is_empty() { @fetch(number) }
 }
 
 fn Pager.fetch(edit self, number: Size) {
+  require number < @pages.size and not @pages[number].is_changed
+  claim @has_same_pages(old self)
+  claim if succeeds { not @pages[number].bytes.is_empty() }
+
   bytes = read_page(@file else panic("without a file, every page is in memory"), number)
   if not is_intact(number, bytes) { fail Damaged { problem: "page {number} fails its checksum" } }
   if @has_sums { @check_is_current(number, bytes.load_le32(usable_size)) }
@@ -104,11 +184,14 @@ fn Pager.fetch(edit self, number: Size) {
     if not @pages[oldest].is_changed { @pages[oldest] = Page {} }
   }
 
-  @pages[number].bytes = bytes
+  @is_faithful = proof_only(@is_faithful and bytes == page_of(@saved, number))
+  @pages[number] = Page { bytes }
   @loaded.push_back(number)
 }
 
 fn Pager.check_is_current(edit self, number: Size, sum: u32) {
+  claim @has_same_pages(old self)
+
   place = sums.place_of(number)
   @load(place.page)
   if @pages[place.page].bytes.load_le32(place.offset) != sum {
@@ -125,42 +208,122 @@ pub fn Pager.view<T: Owned>(edit self, address: Size, size: Size, f: fn([u8]) ->
 }
 
 pub fn Pager.write(edit self, address: Size, bytes: [u8]) {
+  claim @follows(old self)
+  claim if succeeds {
+    address % page_size + bytes.size <= usable_size
+      and address + bytes.size <= old @current.size
+      and @current == overwritten(old @current, address, bytes)
+  }
+
+  claim if succeeds {
+    has_bytes(@cells(), address, bytes)
+      and same_outside((old self).cells(), @cells(), address / 4, (address + bytes.size + 3) / 4)
+  }
+
   @view(address, bytes.size, _ => {})  // This loads the page, and checks that the bytes fit.
-  offset = address % page_size
-  edit page = @pages[address / page_size]
+  proof memory.overwriting_cells(@current, address, bytes)
+  @store(address / page_size, address % page_size, bytes)
+}
+
+// The page has to be in memory.
+fn Pager.store(edit self, number: Size, offset: Size, bytes: [u8]) {
+  require number < @pages.size and offset + bytes.size <= @pages[number].bytes.size
+  require not @pages[number].bytes.is_empty()
+  claim @current == overwritten(old @current, number * page_size + offset, bytes)
+
+  spec before = @current
+  edit page = @pages[number]
   page.bytes[offset..offset + bytes.size].copy_from(bytes)
   page.is_changed = true
+  @current = proof_only(overwritten(@current, number * page_size + offset, bytes))
+  prove every other in 0..@pages.size {
+    other == number or page_of(@current, other) == page_of(before, other)
+  }
+
+  prove page_of(@current, number) == overwritten(page_of(before, number), offset, bytes)
 }
 
 pub fn Pager.get32(edit self, address: Size) -> u32 {
+  claim @cells() == (old self).cells() and @follows(old self)
+  claim if succeeds and @is_faithful and address % 4 == 0 {
+    address / 4 < @cells().size and result == @cells()[address / 4]
+  }
+
+  proof if address / 4 < @cells().size { memory.cell_is_four_bytes(@current, address / 4) }
   @view(address, 4, bytes => bytes.load_le32(0))
 }
 
-pub fn Pager.set32(edit self, address: Size, value: u32) { @write(address, value.le_bytes()) }
+pub fn Pager.set32(edit self, address: Size, value: u32) {
+  claim @follows(old self)
+  claim if succeeds and address % 4 == 0 {
+    address / 4 < @cells().size and @cells() == (old self).cells().with_item_at(address / 4, value)
+  }
+
+  @write(address, value.le_bytes())
+  proof memory.cell_is_four_bytes(@current, address / 4)
+}
 
 pub fn Pager.get64(edit self, address: Size) -> u64 {
+  claim @cells() == (old self).cells() and @follows(old self)
+  claim if succeeds and @is_faithful and address % 4 == 0 {
+    result == memory.pair_at(@cells(), address / 4)
+  }
+
+  proof if address / 4 + 1 < @cells().size {
+    memory.cell_is_four_bytes(@current, address / 4)
+    memory.cell_is_four_bytes(@current, address / 4 + 1)
+  }
+
   @view(address, 8, bytes => bytes.load_le64(0))
 }
 
-pub fn Pager.set64(edit self, address: Size, value: u64) { @write(address, value.le_bytes()) }
+pub fn Pager.set64(edit self, address: Size, value: u64) {
+  claim @follows(old self)
+  claim if succeeds and address % 4 == 0 {
+    memory.pair_at(@cells(), address / 4) == value
+      and same_outside((old self).cells(), @cells(), address / 4, address / 4 + 2)
+  }
+
+  @write(address, value.le_bytes())
+  proof memory.cell_is_four_bytes(@current, address / 4)
+  proof memory.cell_is_four_bytes(@current, address / 4 + 1)
+}
 
 // Adds a page of zeros, and returns its number.
 pub fn Pager.add_page(edit self) -> Size {
-  claim if succeeds { not sums.is_sum_page(result) }
+  spec before = (old self).cells()
+  claim @follows(old self)
+  claim if succeeds { not sums.is_sum_page(result) and result < max_pages }
+  claim if succeeds {
+    before.size <= result * cells_per_page
+      and @cells().size == (result + 1) * cells_per_page
+      and every cell, value in @cells() { value == memory.cell_at(before, cell) }
+  }
 
   if @pages.size >= max_pages { fail TooLarge {} }
   if sums.is_sum_page(@pages.size) { @pages.push(blank_page()) }
   @pages.push(blank_page())
+  spec added = repeated_byte(0, @pages.size * page_size - @current.size)
+  proof memory.adding_zeros(@current, added.size)
+  @current = proof_only(@current + added)
   @pages.size - 1
 }
 
 // Drops every page but the header, and zeroes the user's part of that. The file then has the
 // current format.
 pub fn Pager.clear(edit self) {
+  claim @follows(old self)
+  claim if succeeds { is_blank(@cells()) }
+
   @write(0, magic)
   @has_sums = true
   @write(user_header_at, [0; usable_size - user_header_at])
   @pages.truncate(1)
+  @current = proof_only(@current[..page_size])
+  prove every cell in user_header_at / 4..usable_size / 4 { cells_of(@current)[cell] == 0 } by {
+    memory.cell_is_four_bytes(@current, cell)
+  }
+
   @loaded = Deque()
 }
 
@@ -177,7 +340,7 @@ pub fn Pager.seal(edit self) -> List<Size> {
   for number in reverse 0..@pages.size {
     if not @pages[number].is_changed { continue }
     sum = checksum(number, @pages[number].bytes)
-    @pages[number].bytes.store_le32(usable_size, sum)
+    @store(number, usable_size, sum.le_bytes())
     changed.push(number)
     if number > 0 {
       place = sums.place_of(number)
