@@ -64,7 +64,10 @@ spec fn Pager.has_same_pages(self, earlier: Pager) -> Bool {
   @current == earlier.current
     and @follows(earlier)
     and @pages.size == earlier.pages.size
-    and every number, page in @pages { page.is_changed == earlier.pages[number].is_changed }
+    and every number, page in @pages {
+      page.is_changed == earlier.pages[number].is_changed
+        and (not page.is_changed or page.bytes == earlier.pages[number].bytes)
+    }
 }
 
 pub spec fn Pager.cells(self) -> [u32] { cells_of(@current) }
@@ -174,7 +177,14 @@ fn Pager.load(edit self, number: Size) {
 fn Pager.fetch(edit self, number: Size) {
   require number < @pages.size and not @pages[number].is_changed
   claim @has_same_pages(old self)
-  claim if succeeds { not @pages[number].bytes.is_empty() }
+
+  // A page is taken from the file only if it has the checksum that's recorded for it.
+  claim if succeeds { is_intact(number, @pages[number].bytes) }
+  claim if succeeds and @has_sums {
+    any Pager.check_is_current(_, checked, sum) returned _ {
+      checked == number and sum == checksum(number, @pages[number].bytes)
+    }
+  }
 
   bytes = read_page(@file else panic("without a file, every page is in memory"), number)
   if not is_intact(number, bytes) { fail Damaged { problem: "page {number} fails its checksum" } }
@@ -189,8 +199,17 @@ fn Pager.fetch(edit self, number: Size) {
   @loaded.push_back(number)
 }
 
+// Returns none if the page that records it isn't in memory.
+spec fn Pager.recorded_sum(self, number: Int) -> u32? {
+  if not 0 < number < @pages.size { return none }
+  place = sums.place_of(number)
+  @pages[place.page].bytes.le32(place.offset)
+}
+
 fn Pager.check_is_current(edit self, number: Size, sum: u32) {
+  require 0 < number < @pages.size
   claim @has_same_pages(old self)
+  claim if succeeds { @recorded_sum(number) == sum }
 
   place = sums.place_of(number)
   @load(place.page)
@@ -332,24 +351,54 @@ pub fn Pager.clear(edit self) {
 pub fn Pager.seal(edit self) -> List<Size> {
   require @has_sums
 
+  // Each changed page is listed, and its checksum is recorded in a page that's listed too.
+  claim if succeeds {
+    every number, page in @pages { result.has(number) == page.is_changed and @is_sealed(number) }
+  }
+
   @set32(page_count_at, u32(@pages.size))
   @set64(revision_at, @get64(revision_at) +% 1)
 
   // Recording a page's checksum changes an earlier page, so this goes from the end back.
   var changed = List<Size>()
   for number in reverse 0..@pages.size {
+    invariant @pages.size == old @pages.size
+    invariant every later in number..@pages.size { @is_sealed(later) }
+    invariant every other in 0..@pages.size {
+      changed.has(other) == (other >= number and @pages[other].is_changed)
+    }
+
     if not @pages[number].is_changed { continue }
+    spec before = self
     sum = checksum(number, @pages[number].bytes)
     @store(number, usable_size, sum.le_bytes())
     changed.push(number)
     if number > 0 {
       place = sums.place_of(number)
-      @set32(place.page * page_size + place.offset, sum)
+      @load(place.page)
+      @store(place.page, place.offset, sum.le_bytes())
+    }
+
+    prove @is_sealed(number)
+    prove every later in number + 1..@pages.size { @is_sealed(later) } by {
+      prove before.is_sealed(later)
+      if number > 0 { sums.places_are_apart(number, later) }
     }
   }
 
   changed.reverse()
   changed
+}
+
+spec fn Pager.is_sealed(self, number: Int) -> Bool {
+  require 0 <= number < @pages.size
+
+  page = @pages[number]
+  if not page.is_changed { return true }
+  is_intact(number, page.bytes)
+    and (number == 0
+      or (@pages[sums.place_of(number).page].is_changed
+        and @recorded_sum(number) == checksum(number, page.bytes)))
 }
 
 // Returns a whole page that `seal` has listed.
