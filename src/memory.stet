@@ -95,3 +95,24 @@ pub proof fn adding_zeros(bytes: [u8], count: Int) {
     if cell < bytes.size / 4 { cell_is_four_bytes(bytes, cell) }
   }
 }
+
+pub proof fn bytes_are_unique(cells: [u32], address: Int, a: [u8], b: [u8]) {
+  require has_bytes(cells, address, a), has_bytes(cells, address, b), a.size == b.size
+  claim a == b
+}
+
+pub proof fn bytes_stay(before: [u32], after: [u32], address: Int, bytes: [u8]) {
+  require address >= 0, has_bytes(before, address, bytes)
+  require every cell in address / 4..(address + bytes.size + 3) / 4 {
+    cell_at(after, cell) == cell_at(before, cell)
+  }
+
+  claim has_bytes(after, address, bytes)
+
+  prove every i in 0..bytes.size { byte_at(after, address + i) == bytes[i] } by {
+    prove byte_at(before, address + i) == bytes[i]
+    prove cell_at(after, (address + i) / 4) == cell_at(before, (address + i) / 4)
+    unfold byte_at(after, address + i)
+    unfold byte_at(before, address + i)
+  }
+}

@@ -1,6 +1,7 @@
 // A file of checksummed pages. Changed pages stay in memory until the journal writes them.
 import crc
 import io
+import ./heap { Heap }
 import ./memory { cells_of, has_bytes, overwritten, same_outside }
 import ./sums
 
@@ -38,6 +39,8 @@ pub type Pager {
   current: ProofOnly<List<u8>>,
   // Every page that has been read from the file was as `saved` has it.
   pub readonly is_faithful: ProofOnly<Bool> = proof_only(true),
+  // For proofs: what the pager's users have stored in the cells.
+  pub heap: ProofOnly<Heap> = proof_only(Heap.empty()),
 }
   claim 0 < @pages.size <= max_pages and @current.size == @pages.size * page_size
   claim every page in @pages {
@@ -216,6 +219,25 @@ fn Pager.check_is_current(edit self, number: Size, sum: u32) {
   if @pages[place.page].bytes.load_le32(place.offset) != sum {
     fail Damaged { problem: "page {number} is from another commit than page {place.page}" }
   }
+}
+
+// What `view` shows at this address.
+pub spec fn Pager.bytes_from(self, address: Int) -> [u8] {
+  page = page_of(@current, address / page_size)
+  if address >= 0 and address % page_size <= usable_size and not page.is_empty() {
+    page[address % page_size..usable_size]
+  } else {
+    []
+  }
+}
+
+pub proof fn Pager.reads_its_bytes(self, address: Int, bytes: [u8]) {
+  require 0 <= address < 4 * @cells().size, address % page_size + bytes.size <= usable_size
+  require has_bytes(@cells(), address, bytes)
+  claim @bytes_from(address).starts_with(bytes)
+
+  memory.cells_have_their_bytes(@current, address, address + bytes.size)
+  memory.bytes_are_unique(@cells(), address, bytes, @current[address..address + bytes.size])
 }
 
 // Calls `f` with the bytes from this address to the end of its page, which are at least `size`.

@@ -81,6 +81,17 @@ pub spec fn encodes(bytes: [u8], is_final: Bool, steps: [Step]) -> Bool {
     }
 }
 
+// These bytes are as long as a state with this many steps, and start by giving that number.
+pub spec fn is_encoding(bytes: [u8], step_count: Int) -> Bool {
+  0 <= step_count <= max_steps
+    and bytes.size == head_size + step_size * step_count
+    and bytes.load_le16(0) / 2 == step_count
+}
+
+pub spec fn is_encoded(bytes: [u8]) -> Bool {
+  bytes.size >= head_size and is_encoding(bytes, bytes.load_le16(0) / 2)
+}
+
 pub fn State.encode(self) -> List<u8> {
   require @steps.size <= max_steps
   claim encodes(result, @is_final, @steps) and result.size == encoded_size(@steps.size)
