@@ -298,3 +298,16 @@ pub proof fn freeing(before: [u32], was: Heap, after: [u32], id: StateId, step_c
     if other != id { slot_stays(before, was, after, now, other) }
   }
 }
+
+// This is all that the lookup table needs to know about where the slots are.
+pub proof fn live_slots_have_links(cells: [u32], heap: Heap) {
+  require is_heap(cells, heap)
+  claim cells_per_page <= cells.size <= id_count and cells.size % cells_per_page == 0
+  claim every cell in 0..id_count {
+    heap.roles[cell] is :unused or cells_per_page <= cell < cells.size
+  }
+
+  claim every id: StateId {
+    if heap.is_live(id) { id >= cells_per_page and heap.role(id + 1) is :link }
+  }
+}

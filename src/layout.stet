@@ -2,6 +2,7 @@
 import ./memory { pair_at, same_outside }
 import ./pager { Damaged, Pager, page_size, user_header_at }
 import ./state { max_steps }
+import ./sums
 
 // Each of these takes eight bytes.
 pub type Field =
@@ -14,7 +15,8 @@ pub type Field =
   | fresh_slot    // the address of the unused end of the newest page of slots, or 0
 
 pub const free_lists_at = user_header_at + 8 * Field.all.size
-const directories_at = free_lists_at + 4 * (max_steps + 1)
+pub const directories_at = free_lists_at + 4 * (max_steps + 1)
+pub const max_directories = (sums.header_sums_at - directories_at) / 4
 
 spec fn cell_of(field: Field) -> Int { user_header_at / 4 + 2 * Int(field) }
 
@@ -46,7 +48,10 @@ pub fn free_list_link(step_count: Size) -> Size {
 }
 
 // Returns the address of the link to one of the lookup table's directory pages.
-pub fn directory_link(index: Size) -> Size { directories_at + 4 * index }
+pub fn directory_link(index: Size) -> Size {
+  if index >= max_directories { fail out_of_range(:bucket_count) }
+  directories_at + 4 * index
+}
 
 // Only the words can outnumber the file's bytes. Loops rely on this limit to end in a damaged file.
 pub fn get(edit pager: Pager, field: Field) -> Size {

@@ -4,15 +4,52 @@
 // time, so that no edit has to rewrite all of it. The header links to directory pages, and those
 // link to the pages of buckets.
 import xxh
+import ./chains { Chains, cell_in, has_pages, is_table }
+import ./heap { keeps_slots }
 import ./layout
+import ./memory
 import ./pager { Damaged, Pager, page_size, usable_size }
 import ./slots
-import ./state { StateId }
+import ./state { StateId, is_encoded }
 
-const links_per_page = usable_size / 4
+pub const links_per_page = usable_size / 4
 
 // At this load, the header has room for the directories of the largest file.
 const states_per_bucket = 2
+
+// The slots and the chains are as the proofs' picture has them.
+pub spec fn is_intact(pager: Pager) -> Bool {
+  slots.are_sound(pager) and is_table(pager.cells(), pager.heap, pager.chains)
+}
+
+// And each state is in the chain where `find` looks for it.
+pub spec fn is_sound(pager: Pager) -> Bool {
+  is_intact(pager) and every id: StateId { is_in_place(pager, id) }
+}
+
+spec fn is_in_place(pager: Pager, id: StateId) -> Bool {
+  not pager.chains.has(id)
+    or pager.chains.bucket_of(id) == home(pager.heap.contents[id], buckets(pager))
+}
+
+spec fn buckets(pager: Pager) -> Int { layout.total(pager.cells(), :bucket_count) }
+
+spec fn home(encoded: [u8], bucket_count: Int) -> Int {
+  opaque
+  if encoded.size > page_size or not 0 < bucket_count <= 1 << 56 { return -1 }
+  bucket_for(xxh.xxh64(encoded), bucket_count)
+}
+
+// No state has changed, and nor has the root.
+pub spec fn keeps_states(before: Pager, after: Pager) -> Bool {
+  after.heap.contents == before.heap.contents
+    and after.heap.references == before.heap.references
+    and layout.total(after.cells(), :root) == layout.total(before.cells(), :root)
+}
+
+spec fn only_reads(before: Pager, after: Pager) -> Bool {
+  after.cells() == before.cells() and after.follows(before)
+}
 
 pub fn create(edit pager: Pager, expected_states: Size = 0) {
   for _ in 0..max(expected_states.ceil_div(states_per_bucket), 1) { _ = add_bucket(edit pager) }
@@ -36,6 +73,9 @@ fn highest_bit(n: Size) -> Size {
 }
 
 fn bucket_count(edit pager: Pager) -> Size {
+  claim only_reads(old pager, pager)
+  claim if succeeds and pager.is_faithful { result == buckets(pager) and result > 0 }
+
   count = layout.get(edit pager, :bucket_count)
   if count == 0 { fail layout.out_of_range(:bucket_count) }
   count
@@ -49,25 +89,72 @@ fn page_linked_at(edit pager: Pager, link: Size) -> Size {
 
 // Returns the address of the link to the page of buckets with this index.
 fn bucket_page_link(edit pager: Pager, index: Size) -> Size {
+  claim only_reads(old pager, pager)
+  claim if succeeds
+      and pager.is_faithful
+      and has_pages(pager.cells(), pager.heap, pager.chains.directories, pager.chains.pages) {
+    index >= pager.chains.directories.size * links_per_page
+      or result == 4 * cell_in(pager.chains.directories, index)
+  }
+
   directory = page_linked_at(edit pager, layout.directory_link(index / links_per_page))
   directory + 4 * (index % links_per_page)
 }
 
 // Returns the address of the link to the bucket's first state.
 fn bucket_link(edit pager: Pager, bucket: Size) -> Size {
+  claim only_reads(old pager, pager)
+  claim if succeeds and is_intact(pager) and bucket < buckets(pager) {
+    result == 4 * cell_in(pager.chains.pages, bucket)
+  }
+
   link = bucket_page_link(edit pager, bucket / links_per_page)
   page_linked_at(edit pager, link) + 4 * (bucket % links_per_page)
 }
 
 fn chain_for(edit pager: Pager, encoded: [u8]) -> Size {
+  spec bucket_number = home(encoded, buckets(old pager))
+  claim only_reads(old pager, pager)
+  claim if succeeds and is_intact(pager) and is_encoded(encoded) {
+    0 <= bucket_number < buckets(pager) and result == 4 * cell_in(pager.chains.pages, bucket_number)
+  }
+
   bucket = bucket_for(xxh.xxh64(encoded), bucket_count(edit pager))
   bucket_link(edit pager, bucket)
 }
 
 // Returns the address of the link that leads to the state with these bytes.
 fn link_to(edit pager: Pager, encoded: [u8]) -> Size? {
+  spec bucket = home(encoded, buckets(old pager))
+  claim only_reads(old pager, pager)
+  claim if succeeds and is_sound(pager) and is_encoded(encoded) {
+    match result {
+      some(link) => link % 4 == 0
+        and 0 <= bucket < buckets(pager)
+        and pager.chains.is_link(link / 4, bucket, pager.chains.rank_before(link / 4, bucket))
+        and lists(pager, memory.cell_at(pager.cells(), link / 4), encoded)
+      none => every id: StateId { not lists(pager, id, encoded) }
+    }
+  }
+
   var link = chain_for(edit pager, encoded)
   for _ in 0..=layout.get(edit pager, :state_count) {
+    spec rank = pager.chains.rank_before(link / 4, bucket)
+
+    invariant only_reads(old pager, pager)
+    invariant if is_sound(pager) and is_encoded(encoded) {
+      link % 4 == 0
+        and 0 <= bucket < buckets(pager)
+        and pager.chains.is_link(link / 4, bucket, rank)
+        and every other: StateId {
+          not lists(pager, other, encoded) or pager.chains.rank(other) < rank
+        }
+    }
+
+    proof if is_sound(pager) and is_encoded(encoded) {
+      chains.following(pager.cells(), pager.heap, pager.chains, link / 4, bucket, rank)
+    }
+
     id = pager.get32(link)
     if id == 0 { return none }
     if slots.holds(edit pager, id, encoded) { return link }
@@ -81,7 +168,22 @@ fn endless_chain() -> Damaged {
   Damaged { problem: "a chain in the lookup table has no end" }
 }
 
+// The table has this state, and these are its bytes.
+pub spec fn lists(pager: Pager, id: StateId, encoded: [u8]) -> Bool {
+  pager.chains.has(id) and pager.heap.is_live(id) and pager.heap.contents[id] == encoded
+}
+
 pub fn find(edit pager: Pager, encoded: [u8]) -> StateId? {
+  claim only_reads(old pager, pager)
+
+  // It finds a state only if that has exactly these bytes, and never misses one that does.
+  claim if succeeds and is_sound(pager) and is_encoded(encoded) {
+    match result {
+      some(id) => lists(pager, id, encoded)
+      none => every id: StateId { not lists(pager, id, encoded) }
+    }
+  }
+
   link = try link_to(edit pager, encoded)
   pager.get32(link)
 }
@@ -95,16 +197,59 @@ pub fn insert(edit pager: Pager, id: StateId, encoded: [u8]) {
 }
 
 pub fn remove(edit pager: Pager, id: StateId, encoded: [u8]) {
+  spec is_valid = is_sound(old pager) and is_encoded(encoded)
+  claim pager.follows(old pager)
+  claim if succeeds and pager.is_faithful and is_valid {
+    is_sound(pager)
+      and keeps_states(old pager, pager)
+      and pager.chains == (old pager).chains.without(id)
+  }
+
   if link_to(edit pager, encoded) is not some(link) or pager.get32(link) != id { fail missing(id) }
   pager.set32(link, pager.get32(slots.link(id)))
+  proof if pager.is_faithful and is_valid {
+    bucket = home(encoded, buckets(old pager))
+    rank = pager.chains.rank_before(link / 4, bucket)
+    chains.unlinking(
+      (old pager).cells(),
+      pager.heap,
+      pager.chains,
+      pager.cells(),
+      link / 4,
+      bucket,
+      rank,
+    )
+    heap.slots_stay((old pager).cells(), pager.heap, pager.cells(), pager.heap)
+  }
+
+  pager.chains = proof_only(pager.chains.without(id))
 }
 
 pub fn missing(id: StateId) -> Damaged { Damaged { problem: "the lookup table lacks state {id}" } }
 
 fn push(edit pager: Pager, id: StateId, encoded: [u8]) {
+  spec bucket = home(encoded, buckets(old pager))
+  spec is_valid = is_intact(old pager)
+    and is_encoded(encoded)
+    and (old pager).heap.is_live(id)
+    and not (old pager).chains.has(id)
+  claim pager.follows(old pager)
+  claim if succeeds and pager.is_faithful and is_valid {
+    is_intact(pager)
+      and keeps_states(old pager, pager)
+      and buckets(pager) == buckets(old pager)
+      and pager.chains == (old pager).chains.with_first(id, bucket)
+  }
+
   chain = chain_for(edit pager, encoded)
   pager.set32(slots.link(id), pager.get32(chain))
   pager.set32(chain, id)
+  proof if pager.is_faithful and is_valid {
+    chains.pushing((old pager).cells(), pager.heap, pager.chains, pager.cells(), id, bucket)
+    heap.slots_stay((old pager).cells(), pager.heap, pager.cells(), pager.heap)
+  }
+
+  pager.chains = proof_only(pager.chains.with_first(id, bucket))
 }
 
 // Returns the new bucket's number.

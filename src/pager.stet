@@ -1,6 +1,7 @@
 // A file of checksummed pages. Changed pages stay in memory until the journal writes them.
 import crc
 import io
+import ./chains { Chains }
 import ./heap { Heap }
 import ./memory { cells_of, has_bytes, overwritten, same_outside }
 import ./sums
@@ -41,6 +42,7 @@ pub type Pager {
   pub readonly is_faithful: ProofOnly<Bool> = proof_only(true),
   // For proofs: what the pager's users have stored in the cells.
   pub heap: ProofOnly<Heap> = proof_only(Heap.empty()),
+  pub chains: ProofOnly<Chains> = proof_only(Chains.empty()),
 }
   claim 0 < @pages.size <= max_pages and @current.size == @pages.size * page_size
   claim every page in @pages {
