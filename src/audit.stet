@@ -52,7 +52,7 @@ fn check_references(edit pager: Pager, live: Snapshot) {
 
 fn check_lookup(edit pager: Pager, live: Snapshot) {
   for id in live.ids {
-    encoded = slots.load(edit pager, id).encode()
+    encoded = slots.load_encoded(edit pager, id)
     if lookup.find(edit pager, encoded) != id { fail lookup.missing(id) }
   }
 

@@ -105,8 +105,44 @@ pub spec fn is_table(cells: [u32], heap: Heap, chains: Chains) -> Bool {
   bucket_count = layout.total(cells, :bucket_count)
   chains.pages.size == (bucket_count + links_per_page - 1) / links_per_page
     and chains.directories.size == (chains.pages.size + links_per_page - 1) / links_per_page
+    and is_growing(cells, heap, chains)
+}
+
+// This leaves out that the table has just the pages that its buckets need.
+pub spec fn is_growing(cells: [u32], heap: Heap, chains: Chains) -> Bool {
+  bucket_count = layout.total(cells, :bucket_count)
+  bucket_count <= chains.pages.size * links_per_page
     and has_pages(cells, heap, chains.directories, chains.pages)
     and has_chains(cells, heap, chains, bucket_count)
+}
+
+// These are all the bucket's states, each once.
+pub spec fn Chains.is_chain(self, ids: [StateId], bucket: Int) -> Bool {
+  is_distinct(ids) and every id: StateId { ids.has(id) == (@bucket_of(id) == bucket) }
+}
+
+pub spec fn is_distinct(ids: [StateId]) -> Bool {
+  every j in 0..ids.size {
+    every i in 0..j { ids[i] != ids[j] }
+  }
+}
+
+pub spec fn with_directory(heap: Heap, page: Int, index: Int) -> Heap {
+  start = page * cells_per_page
+  heap.with_roles(
+    start,
+    start + links_per_page,
+    cell => :page_link(index * links_per_page + cell - start),
+  )
+}
+
+pub spec fn with_buckets(heap: Heap, page: Int, index: Int) -> Heap {
+  start = page * cells_per_page
+  heap.with_roles(
+    start,
+    start + links_per_page,
+    cell => :bucket(index * links_per_page + cell - start),
+  )
 }
 
 pub spec fn Chains.with_first(self, id: StateId, bucket: Int) -> Chains {
@@ -251,10 +287,85 @@ pub spec fn same_header(before: [u32], after: [u32]) -> Bool {
   every cell in 0..cells_per_page { cell_at(after, cell) == cell_at(before, cell) }
 }
 
-pub proof fn growing(pages: [Int], page: Int) {
+proof fn growing(pages: [Int], page: Int) {
   spec start = pages.size * links_per_page
   claim every index in 0..start { cell_in(pages + [page], index) == cell_in(pages, index) }
   claim every index in start..start + links_per_page {
     cell_in(pages + [page], index) == page * cells_per_page + index - start
   }
+}
+
+// `after` has a new page of zeros at its end, and this cell links to it.
+spec fn links_new_page(before: [u32], after: [u32], link: Int, page: Int) -> Bool {
+  before.size <= page * cells_per_page
+    and after.size == (page + 1) * cells_per_page
+    and after.size <= id_count
+    and every cell, value in after {
+      value == if cell == link { page } else { Int(cell_at(before, cell)) }
+    }
+}
+
+spec fn keeps_totals(before: [u32], after: [u32]) -> Bool {
+  layout.total(after, :bucket_count) == layout.total(before, :bucket_count)
+    and layout.total(after, :root) == layout.total(before, :root)
+}
+
+pub proof fn adding_directory(before: [u32], was: Heap, chains: Chains, after: [u32], page: Int) {
+  spec index = chains.directories.size
+  spec now = with_directory(was, page, index)
+  spec grown = Chains { ..chains, directories: chains.directories + [page] }
+
+  require is_heap(before, was), is_growing(before, was, chains), index < layout.max_directories
+  require links_new_page(before, after, layout.directories_at / 4 + index, page)
+
+  claim is_growing(after, now, grown)
+    and keeps_slots(before, was, after, now)
+    and keeps_totals(before, after)
+
+  live_slots_have_links(before, was)
+  growing(chains.directories, page)
+  prove keeps_totals(before, after)
+  prove has_pages(after, now, grown.directories, grown.pages)
+  prove has_chains(after, now, grown, layout.total(before, :bucket_count))
+}
+
+pub proof fn adding_buckets(before: [u32], was: Heap, chains: Chains, after: [u32], page: Int) {
+  spec index = chains.pages.size
+  spec now = with_buckets(was, page, index)
+  spec grown = Chains { ..chains, pages: chains.pages + [page] }
+
+  require is_heap(before, was),
+    is_growing(before, was, chains),
+    index < chains.directories.size * links_per_page
+  require links_new_page(before, after, cell_in(chains.directories, index), page)
+
+  claim is_growing(after, now, grown)
+    and keeps_slots(before, was, after, now)
+    and keeps_totals(before, after)
+
+  live_slots_have_links(before, was)
+  growing(chains.pages, page)
+  prove was.role(cell_in(chains.directories, index)) == :page_link(index)
+  prove keeps_totals(before, after)
+  prove has_pages(after, now, grown.directories, grown.pages)
+  prove has_chains(after, now, grown, layout.total(before, :bucket_count))
+}
+
+// Counts one more bucket, whose page is there.
+pub proof fn counting(before: [u32], heap: Heap, chains: Chains, after: [u32]) {
+  spec bucket_count = layout.total(after, :bucket_count)
+
+  require is_heap(before, heap),
+    is_growing(before, heap, chains),
+    layout.only_changes(before, after, :bucket_count)
+  require bucket_count == layout.total(before, :bucket_count) + 1
+  require chains.pages.size == (bucket_count + links_per_page - 1) / links_per_page
+  require chains.directories.size == (chains.pages.size + links_per_page - 1) / links_per_page
+
+  claim is_table(after, heap, chains) and keeps_slots(before, heap, after, heap)
+  claim layout.total(after, :root) == layout.total(before, :root)
+
+  live_slots_have_links(before, heap)
+  prove has_pages(after, heap, chains.directories, chains.pages)
+  prove has_chains(after, heap, chains, bucket_count)
 }

@@ -4,11 +4,11 @@
 // time, so that no edit has to rewrite all of it. The header links to directory pages, and those
 // link to the pages of buckets.
 import xxh
-import ./chains { Chains, cell_in, has_pages, is_table }
-import ./heap { keeps_slots }
+import ./chains { Chains, cell_in, has_pages, is_distinct, is_table }
+import ./heap { Heap }
 import ./layout
 import ./memory
-import ./pager { Damaged, Pager, page_size, usable_size }
+import ./pager { Damaged, Pager, is_blank, page_size, usable_size }
 import ./slots
 import ./state { StateId, is_encoded }
 
@@ -51,8 +51,24 @@ spec fn only_reads(before: Pager, after: Pager) -> Bool {
   after.cells() == before.cells() and after.follows(before)
 }
 
+pub spec fn is_empty(pager: Pager) -> Bool {
+  layout.total(pager.cells(), :root) == 0
+    and every id: StateId { not pager.heap.is_live(id) and not pager.chains.has(id) }
+}
+
 pub fn create(edit pager: Pager, expected_states: Size = 0) {
-  for _ in 0..max(expected_states.ceil_div(states_per_bucket), 1) { _ = add_bucket(edit pager) }
+  spec was_blank = (old pager).is_faithful and is_blank((old pager).cells())
+  claim pager.follows(old pager)
+  claim if succeeds and pager.is_faithful and was_blank { is_sound(pager) and is_empty(pager) }
+
+  pager.heap = proof_only(Heap.empty())
+  pager.chains = proof_only(Chains.empty())
+  for _ in 0..max(expected_states.ceil_div(states_per_bucket), 1) {
+    invariant pager.follows(old pager)
+    invariant if pager.is_faithful and was_blank { is_intact(pager) and is_empty(pager) }
+
+    _ = add_bucket(edit pager)
+  }
 }
 
 // A bucket that hasn't been split yet also stands in for the one that will be split from it.
@@ -190,6 +206,19 @@ pub fn find(edit pager: Pager, encoded: [u8]) -> StateId? {
 
 // Adds the state in this slot, which `find` has just failed to find.
 pub fn insert(edit pager: Pager, id: StateId, encoded: [u8]) {
+  spec was = (old pager).chains
+  spec is_valid = is_sound(old pager)
+    and is_encoded(encoded)
+    and (old pager).heap.is_live(id)
+    and (old pager).heap.contents[id] == encoded
+    and not was.has(id)
+  claim pager.follows(old pager)
+  claim if succeeds and pager.is_faithful and is_valid {
+    is_sound(pager)
+      and keeps_states(old pager, pager)
+      and every other: StateId { pager.chains.has(other) == (was.has(other) or other == id) }
+  }
+
   push(edit pager, id, encoded)
   if layout.get(edit pager, :state_count) > states_per_bucket * bucket_count(edit pager) {
     split(edit pager)
@@ -252,45 +281,212 @@ fn push(edit pager: Pager, id: StateId, encoded: [u8]) {
   pager.chains = proof_only(pager.chains.with_first(id, bucket))
 }
 
-// Returns the new bucket's number.
+// Returns the new bucket's number. It's empty, so some states may then be in the wrong chain.
 fn add_bucket(edit pager: Pager) -> Size {
+  claim pager.follows(old pager)
+  claim if succeeds and pager.is_faithful and is_intact(old pager) {
+    is_intact(pager)
+      and keeps_entries(old pager, pager)
+      and result == buckets(old pager)
+      and buckets(pager) == result + 1
+  }
+
   bucket = layout.get(edit pager, :bucket_count)
   if bucket % links_per_page == 0 {
     index = bucket / links_per_page
-    if index % links_per_page == 0 {
-      directory = pager.add_page()
-      pager.set32(layout.directory_link(index / links_per_page), u32(directory))
-    }
-
-    link = bucket_page_link(edit pager, index)
-    page = pager.add_page()
-    pager.set32(link, u32(page))
+    if index % links_per_page == 0 { add_directory(edit pager, index / links_per_page) }
+    add_bucket_page(edit pager, index)
   }
 
+  spec before = pager
   layout.set(edit pager, :bucket_count, bucket + 1)
+  proof if pager.is_faithful and is_intact(old pager) {
+    chains.counting(before.cells(), pager.heap, pager.chains, pager.cells())
+    heap.slots_stay(before.cells(), pager.heap, pager.cells(), pager.heap)
+  }
+
   bucket
+}
+
+// The table is intact, apart from having more pages than its buckets need.
+spec fn is_growing(pager: Pager) -> Bool {
+  slots.are_sound(pager) and chains.is_growing(pager.cells(), pager.heap, pager.chains)
+}
+
+spec fn keeps_entries(before: Pager, after: Pager) -> Bool {
+  keeps_states(before, after) and after.chains.entries == before.chains.entries
+}
+
+fn add_directory(edit pager: Pager, index: Size) {
+  spec was = (old pager).chains
+  spec is_valid = is_growing(old pager) and index == was.directories.size
+  claim pager.follows(old pager)
+  claim if succeeds and pager.is_faithful and is_valid {
+    is_growing(pager)
+      and keeps_entries(old pager, pager)
+      and buckets(pager) == buckets(old pager)
+      and pager.chains.directories.size == index + 1
+      and pager.chains.pages == was.pages
+  }
+
+  page = pager.add_page()
+  pager.set32(layout.directory_link(index), u32(page))
+  pager.heap = proof_only(chains.with_directory(pager.heap, page, index))
+  pager.chains = proof_only(Chains { ..was, directories: was.directories + [page] })
+  proof if pager.is_faithful and is_valid {
+    chains.adding_directory((old pager).cells(), (old pager).heap, was, pager.cells(), page)
+    heap.slots_stay((old pager).cells(), (old pager).heap, pager.cells(), pager.heap)
+  }
+}
+
+fn add_bucket_page(edit pager: Pager, index: Size) {
+  spec was = (old pager).chains
+  spec is_valid = is_growing(old pager)
+    and index == was.pages.size
+    and index < was.directories.size * links_per_page
+  claim pager.follows(old pager)
+  claim if succeeds and pager.is_faithful and is_valid {
+    is_growing(pager)
+      and keeps_entries(old pager, pager)
+      and buckets(pager) == buckets(old pager)
+      and pager.chains.pages.size == index + 1
+      and pager.chains.directories == was.directories
+  }
+
+  link = bucket_page_link(edit pager, index)
+  page = pager.add_page()
+  pager.set32(link, u32(page))
+  pager.heap = proof_only(chains.with_buckets(pager.heap, page, index))
+  pager.chains = proof_only(Chains { ..was, pages: was.pages + [page] })
+  proof if pager.is_faithful and is_valid {
+    chains.adding_buckets((old pager).cells(), (old pager).heap, was, pager.cells(), page)
+    heap.slots_stay((old pager).cells(), (old pager).heap, pager.cells(), pager.heap)
+  }
 }
 
 // Adds a bucket, and deals out again the states of the one that stood in for it.
 fn split(edit pager: Pager) {
+  spec was = (old pager).chains
+  claim pager.follows(old pager)
+  claim if succeeds and pager.is_faithful and is_sound(old pager) {
+    is_sound(pager)
+      and keeps_states(old pager, pager)
+      and every id: StateId { pager.chains.has(id) == was.has(id) }
+  }
+
   added = add_bucket(edit pager)
   stand_in = added - highest_bit(added)
-  ids = states_in(edit pager, stand_in)
-  chain = bucket_link(edit pager, stand_in)
-  pager.set32(chain, 0)
-  for id in ids {
-    encoded = slots.load(edit pager, id).encode()
-    push(edit pager, id, encoded)
+  ids = take_chain(edit pager, stand_in)
+  prove if pager.is_faithful and is_sound(old pager) {
+    every id: StateId { is_in_place(pager, id) }
+  } by {
+    prove every id: StateId { is_in_place(pager, id) } by {
+      prove is_in_place(old pager, id)
+      only_the_stand_in_moves(pager.heap.contents[id], added)
+    }
+  }
+
+  spec emptied = pager
+  for at, id in ids {
+    invariant pager.follows(emptied)
+    invariant if pager.is_faithful and is_sound(old pager) {
+      is_sound(pager) and keeps_states(old pager, pager) and every other: StateId {
+        pager.chains.has(other) == (was.has(other) and not ids[at..].has(other))
+      }
+    }
+
+    prove ids[at..] == [id] + ids[at + 1..]
+    put_back(edit pager, id)
   }
 }
 
+fn put_back(edit pager: Pager, id: StateId) {
+  spec was = (old pager).chains
+  spec is_valid = is_sound(old pager) and (old pager).heap.is_live(id) and not was.has(id)
+  claim pager.follows(old pager)
+  claim if succeeds and pager.is_faithful and is_valid {
+    is_sound(pager)
+      and keeps_states(old pager, pager)
+      and every other: StateId { pager.chains.has(other) == (was.has(other) or other == id) }
+  }
+
+  encoded = slots.load_encoded(edit pager, id)
+  push(edit pager, id, encoded)
+}
+
+proof fn only_the_stand_in_moves(encoded: [u8], count: Size) {
+  require 0 < count < 1 << 56
+  claim home(encoded, count) == count - highest_bit(count)
+    or home(encoded, count + 1) == home(encoded, count)
+
+  if encoded.size <= page_size { only_the_stand_in_splits(xxh.xxh64(encoded), count) }
+}
+
+proof fn only_the_stand_in_splits(hash: u64, count: Size) {
+  require 0 < count < 1 << 56
+  claim bucket_for(hash, count) == count - highest_bit(count)
+    or bucket_for(hash, count + 1) == bucket_for(hash, count)
+
+  half = highest_bit(count)
+  prove highest_bit(count + 1) == if count + 1 < 2 * half { half } else { 2 * half }
+  prove hash % (2 * half) == hash % (4 * half) or hash % (2 * half) == hash % (4 * half) - 2 * half
+}
+
+// Empties a bucket, and returns the states that it had.
+fn take_chain(edit pager: Pager, bucket: Size) -> List<StateId> {
+  spec was = (old pager).chains
+  spec is_valid = is_intact(old pager) and bucket < buckets(old pager)
+  claim pager.follows(old pager)
+  claim if succeeds and pager.is_faithful and is_valid {
+    is_intact(pager)
+      and keeps_states(old pager, pager)
+      and buckets(pager) == buckets(old pager)
+      and pager.chains == was.without_bucket(bucket)
+      and was.is_chain(result, bucket)
+      and (every id in result { pager.heap.is_live(id) })
+  }
+
+  ids = states_in(edit pager, bucket)
+  chain = bucket_link(edit pager, bucket)
+  pager.set32(chain, 0)
+  pager.chains = proof_only(was.without_bucket(bucket))
+  proof if pager.is_faithful and is_valid {
+    chains.emptying((old pager).cells(), pager.heap, was, pager.cells(), bucket)
+    heap.slots_stay((old pager).cells(), pager.heap, pager.cells(), pager.heap)
+  }
+
+  ids
+}
+
 fn states_in(edit pager: Pager, bucket: Size) -> List<StateId> {
+  claim only_reads(old pager, pager)
+  claim if succeeds and is_intact(pager) and bucket < buckets(pager) {
+    pager.chains.is_chain(result, bucket)
+  }
+
   var ids = List<StateId>(), link = bucket_link(edit pager, bucket)
+  spec var rank = pager.chains.pushed.size + 0
   for _ in 0..=layout.get(edit pager, :state_count) {
+    invariant only_reads(old pager, pager)
+    invariant if is_intact(pager) and bucket < buckets(pager) {
+      link % 4 == 0
+        and pager.chains.is_link(link / 4, bucket, rank)
+        and is_distinct(ids)
+        and every other: StateId {
+          ids.has(other)
+            == (pager.chains.bucket_of(other) == bucket and pager.chains.rank(other) >= rank)
+        }
+    }
+
+    proof if is_intact(pager) and bucket < buckets(pager) {
+      chains.following(pager.cells(), pager.heap, pager.chains, link / 4, bucket, rank)
+    }
+
     id = pager.get32(link)
     if id == 0 { return ids }
     ids.push(id)
     link = slots.link(id)
+    spec rank = pager.chains.rank(id)
   }
 
   fail endless_chain()

@@ -41,6 +41,22 @@ pub fn load(edit pager: Pager, id: StateId) -> State {
     else fail Damaged { problem: "state {id} is malformed" }
 }
 
+pub fn load_encoded(edit pager: Pager, id: StateId) -> List<u8> {
+  claim pager.cells() == (old pager).cells() and pager.follows(old pager)
+  claim if succeeds { state.is_encoded(result) }
+  claim if succeeds and are_sound(pager) and pager.heap.is_live(id) {
+    result == pager.heap.contents[id]
+  }
+
+  loaded = load(edit pager, id)
+  encoded = loaded.encode()
+  proof if are_sound(pager) and pager.heap.is_live(id) {
+    state.a_state_has_one_encoding(loaded, encoded, pager.heap.contents[id])
+  }
+
+  encoded
+}
+
 pub fn holds(edit pager: Pager, id: StateId, encoded: [u8]) -> Bool {
   claim pager.cells() == (old pager).cells() and pager.follows(old pager)
 
