@@ -1,3 +1,5 @@
+import ./state { Step }
+
 fn state_to(is_final: Bool, target: u32?) -> State {
   steps: List<Step> = if target is some(id) { [Step { label: 'a', target: id }] } else { [] }
   State.of(is_final, steps) else panic("one step is in order")
