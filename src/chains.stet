@@ -369,3 +369,21 @@ pub proof fn counting(before: [u32], heap: Heap, chains: Chains, after: [u32]) {
   prove has_pages(after, heap, chains.directories, chains.pages)
   prove has_chains(after, heap, chains, bucket_count)
 }
+
+pub proof fn total_changes(
+  before: [u32],
+  heap: Heap,
+  chains: Chains,
+  after: [u32],
+  field: layout.Field,
+) {
+  require is_heap(before, heap), is_table(before, heap, chains)
+  require field is :root | :word_count, layout.only_changes(before, after, field)
+  claim is_table(after, heap, chains)
+    and layout.total(after, :bucket_count) == layout.total(before, :bucket_count)
+
+  live_slots_have_links(before, heap)
+  prove layout.total(after, :bucket_count) == layout.total(before, :bucket_count)
+  prove has_pages(after, heap, chains.directories, chains.pages)
+  prove has_chains(after, heap, chains, layout.total(before, :bucket_count))
+}

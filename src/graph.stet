@@ -3,10 +3,9 @@
 // Between edits, every stored state accepts some ending, can be reached from the root and is in the
 // lookup table, and no two have the same contents. Together these mean that no two are equivalent.
 import ./layout
-import ./lookup
 import ./pager { Pager }
-import ./slots
 import ./state { State, StateId }
+import ./stored { Encoded }
 
 // Asks for a word to be in the list, or not to be.
 pub data Change { word: Text, is_wanted: Bool }
@@ -27,7 +26,7 @@ pub fn Batch.of(take changes: List<Change>) -> Batch {
 // Returns the pages of a graph with no words.
 pub fn new() -> Pager {
   var pager = Pager.new()
-  lookup.create(edit pager)
+  stored.create(edit pager)
   pager
 }
 
@@ -40,10 +39,10 @@ pub fn root(edit pager: Pager) -> StateId? {
 pub fn has(edit pager: Pager, word: Str) -> Bool {
   var id = root(edit pager) else return false
   for label in word.bytes {
-    id = slots.load(edit pager, id).target(label) else return false
+    id = stored.load(edit pager, id).target(label) else return false
   }
 
-  slots.load(edit pager, id).is_final
+  stored.load(edit pager, id).is_final
 }
 
 // After a failure the pages are half edited, and mustn't be committed.
@@ -63,8 +62,10 @@ pub fn apply(edit pager: Pager, batch: Batch) -> Tally {
 
   draft.move_to(edit pager, "")
   end = close(edit pager, draft.tip)
-  layout.set(edit pager, :root, Int(end else 0))
-  layout.adjust(edit pager, :word_count, tally.added - tally.removed)
+  stored.set_total(edit pager, :root, Int(end else 0))
+  word_count = Size.of(layout.get(edit pager, :word_count) + tally.added - tally.removed)
+    else fail layout.out_of_range(:word_count)
+  stored.set_total(edit pager, :word_count, word_count)
   tally
 }
 
@@ -91,15 +92,14 @@ fn Draft.move_to(edit self, edit pager: Pager, word: [u8]) {
 
 // Trades a reference to a stored state for a state that may be changed, and that holds a reference
 // to each of its targets. A shared state is copied, and any other is taken out of the file.
-fn open(edit pager: Pager, stored: StateId?) -> State {
-  id = stored else return State.new()
-  opened = slots.load(edit pager, id)
-  if slots.references(edit pager, id) == 1 {
-    lookup.remove(edit pager, id, opened.encode())
-    slots.free(edit pager, id, opened.steps.size)
+fn open(edit pager: Pager, reference: StateId?) -> State {
+  id = reference else return State.new()
+  opened = stored.load(edit pager, id)
+  if stored.references(edit pager, id) == 1 {
+    stored.remove(edit pager, id, opened)
   } else {
-    slots.drop_reference(edit pager, id)
-    for step in opened.steps { slots.add_reference(edit pager, step.target) }
+    stored.drop_reference(edit pager, id)
+    for step in opened.steps { stored.add_reference(edit pager, step.target) }
   }
 
   opened
@@ -108,16 +108,21 @@ fn open(edit pager: Pager, stored: StateId?) -> State {
 // Trades an open state for a reference to a stored one, or for none if it accepts nothing. Its
 // targets are already merged, so an equivalent state has exactly the same contents.
 fn close(edit pager: Pager, opened: State) -> StateId? {
+  // A state is only ever merged with one that has the same steps, and ends a word if it does.
+  claim if succeeds and stored.goes_on(old pager, pager) {
+    every stored.find(_, _) returned found {
+      found is not some(twin) or (old pager).picture.states[twin] == opened
+    }
+  }
+
   if opened.is_empty() { return none }
 
-  encoded = opened.encode()
-  if lookup.find(edit pager, encoded) is some(twin) {
-    slots.add_reference(edit pager, twin)
-    for step in opened.steps { slots.drop_reference(edit pager, step.target) }
+  encoded = Encoded.of(opened)
+  if stored.find(edit pager, encoded) is some(twin) {
+    stored.add_reference(edit pager, twin)
+    for step in opened.steps { stored.drop_reference(edit pager, step.target) }
     return twin
   }
 
-  id = slots.allocate(edit pager, encoded)
-  lookup.insert(edit pager, id, encoded)
-  id
+  stored.add(edit pager, encoded)
 }

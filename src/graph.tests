@@ -4,6 +4,7 @@ import system { FakeDisk }
 import ./audit
 import ./journal
 import ./model { Spelling, fewest_states, spell }
+import ./slots
 
 with Fs, Disk, FileInfo, FileControl = FakeDisk.new()
 
@@ -58,6 +59,18 @@ test "a shared ending is copied before it changes, and merged again afterward" {
 
   _ = apply(edit pager, Batch.of([remove("tap")]))
   expect_exactly(edit pager, ["taps", "top", "tops"])
+}
+
+test "wide states that differ only in their last step aren't merged" {
+  shared_steps = each(12, 60)
+  var pager = new(), words = Set<Text>(), changes = List<Change>()
+  for first in 0..26 {
+    start = "{Char(u8('a' + first))}"
+    for second in 0..shared_steps { changes.push(add("{start}{Char(u8(' ' + second))}")) }
+    changes.push(add("{start}{Char(u8('a' + first))}"))
+  }
+
+  apply_to_both(edit pager, edit words, changes)
 }
 
 test "the last change to a word counts" {

@@ -4,6 +4,7 @@ import io
 import ./chains { Chains }
 import ./heap { Heap }
 import ./memory { cells_of, has_bytes, overwritten, same_outside }
+import ./stored { Picture }
 import ./sums
 
 pub const page_size = 4096
@@ -43,6 +44,7 @@ pub type Pager {
   // For proofs: what the pager's users have stored in the cells.
   pub heap: ProofOnly<Heap> = proof_only(Heap.empty()),
   pub chains: ProofOnly<Chains> = proof_only(Chains.empty()),
+  pub picture: ProofOnly<Picture> = proof_only(Picture.empty()),
 }
   claim 0 < @pages.size <= max_pages and @current.size == @pages.size * page_size
   claim every page in @pages {

@@ -62,3 +62,15 @@ test "a reference count can't reach zero or rise from it" {
   free(edit pager, id, 0)
   expect add_reference(edit pager, id) fails Damaged { .. }
 }
+
+test "a slot doesn't match a state that differs in any one byte" {
+  var pager = Pager.new()
+  encoded = state_with(each(Width.all).steps, 5).encode()
+  id = allocate(edit pager, encoded)
+  expect holds(edit pager, id, encoded)
+  for at in 0..encoded.size {
+    var other = copy encoded
+    other[at] ^= 1
+    expect not holds(edit pager, id, other)
+  }
+}
