@@ -1,12 +1,18 @@
 // What a graph means, apart from how it's stored: the endings that its states accept, and when two
 // of them are equivalent. All of this is for proofs. A graph here is a list of states by id, in
 // which an id that's not in use has an empty state.
-import ./state { State }
+import ./state { State, StateId }
 
 pub spec fn accepts(states: [State], id: Int, ending: [u8]) -> Bool {
   decreases ending.size
 
   from = states.get(id) else return false
+  if ending.size == 0 { return from.is_final }
+  from.target(ending[0]) is some(target) and accepts(states, target, ending[1..])
+}
+
+// The same, for a state that needn't be in the list.
+pub spec fn state_accepts(states: [State], from: State, ending: [u8]) -> Bool {
   if ending.size == 0 { return from.is_final }
   from.target(ending[0]) is some(target) and accepts(states, target, ending[1..])
 }
@@ -42,6 +48,52 @@ pub spec fn is_ranked(states: [State], ranks: [Int]) -> Bool {
         })
         and every other in 0..states.size { other == id or states[other] != states[id] }
     }
+  }
+}
+
+// Counts the steps that lead to this state.
+pub spec fn incoming(states: [State], id: StateId) -> Int {
+  claim result >= 0
+
+  states.sum(from => from.links_to(id))
+}
+
+pub spec fn leads_to_live_states(states: [State], from: State) -> Bool {
+  every step in from.steps { is_live(states, step.target) }
+}
+
+// No id stands for different states in the two graphs, and no step in either leads nowhere.
+pub spec fn agree(a: [State], b: [State]) -> Bool {
+  opaque
+  every id in 0..a.size {
+    if is_live(a, id) and is_live(b, id) {
+      a[id] == b[id] and leads_to_live_states(a, a[id]) and leads_to_live_states(b, b[id])
+    }
+  }
+}
+
+// So storing or removing one state doesn't change what the others accept.
+pub proof fn endings_stay(a: [State], b: [State], from: State, ending: [u8]) {
+  require agree(a, b), leads_to_live_states(a, from), leads_to_live_states(b, from)
+  claim state_accepts(a, from, ending) == state_accepts(b, from, ending)
+  decreases ending.size
+
+  if ending.size > 0 and from.target(ending[0]) is some(target) {
+    prove is_live(a, target) and is_live(b, target)
+    endings_stay(a, b, a[target], ending[1..])
+  }
+}
+
+pub proof fn a_step_is_incoming(states: [State], from: Int, id: StateId) {
+  require 0 <= from < states.size
+  claim states[from].links_to(id) <= incoming(states, id)
+}
+
+pub proof fn replacing_a_state(states: [State], at: Int, added: State) {
+  require 0 <= at < states.size
+  claim every id: StateId {
+    incoming(states.with_item_at(at, added), id)
+      == incoming(states, id) - states[at].links_to(id) + added.links_to(id)
   }
 }
 

@@ -2,9 +2,10 @@
 //
 // Between edits, every stored state accepts some ending, can be reached from the root and is in the
 // lookup table, and no two have the same contents. Together these mean that no two are equivalent.
+import ./automaton { agree, incoming, is_live, leads_to_live_states }
 import ./layout
 import ./pager { Pager }
-import ./state { State, StateId }
+import ./state { State, StateId, Step }
 import ./stored { Encoded }
 
 // Asks for a word to be in the list, or not to be.
@@ -93,13 +94,36 @@ fn Draft.move_to(edit self, edit pager: Pager, word: [u8]) {
 // Trades a reference to a stored state for a state that may be changed, and that holds a reference
 // to each of its targets. A shared state is copied, and any other is taken out of the file.
 fn open(edit pager: Pager, reference: StateId?) -> State {
+  spec was = old pager
+  spec is_valid = is_tidy(was) and (reference is not some(id) or held(was, id) > 0)
+  claim pager.follows(was)
+  claim if succeeds and pager.is_faithful and is_valid {
+    is_tidy(pager)
+      and agree(was.states(), pager.states())
+      and result == state_for(was, reference)
+      and leads_to_live_states(was.states(), result)
+      and every id: StateId {
+        held(pager, id) == held(was, id) - Int(reference == id) + result.links_to(id)
+      }
+  }
+
   id = reference else return State.new()
+  proof if is_valid { held_states_are_live(was) }
   opened = stored.load(edit pager, id)
   if stored.references(edit pager, id) == 1 {
     stored.remove(edit pager, id, opened)
+    proof if pager.is_faithful and is_valid { removing(was, pager, id) }
   } else {
     stored.drop_reference(edit pager, id)
-    for step in opened.steps { stored.add_reference(edit pager, step.target) }
+    spec dropped = pager
+    for at, step in opened.steps {
+      invariant pager.follows(dropped)
+      invariant if pager.is_faithful and is_valid {
+        is_recounted(dropped, pager, opened.steps[..at], 1)
+      }
+
+      stored.add_reference(edit pager, step.target)
+    }
   }
 
   opened
@@ -108,21 +132,132 @@ fn open(edit pager: Pager, reference: StateId?) -> State {
 // Trades an open state for a reference to a stored one, or for none if it accepts nothing. Its
 // targets are already merged, so an equivalent state has exactly the same contents.
 fn close(edit pager: Pager, opened: State) -> StateId? {
-  // A state is only ever merged with one that has the same steps, and ends a word if it does.
-  claim if succeeds and stored.goes_on(old pager, pager) {
-    every stored.find(_, _) returned found {
-      found is not some(twin) or (old pager).picture.states[twin] == opened
-    }
+  spec was = old pager
+  spec is_valid = is_tidy(was) and every id: StateId { held(was, id) >= opened.links_to(id) }
+  claim pager.follows(was)
+
+  // Whether it's merged or not, the stored state has just the open one's steps, and ends a word
+  // only if that does. So it accepts exactly the same endings.
+  claim if succeeds and pager.is_faithful and is_valid { state_for(pager, result) == opened }
+
+  claim if succeeds and pager.is_faithful and is_valid {
+    is_tidy(pager)
+      and agree(was.states(), pager.states())
+      and leads_to_live_states(pager.states(), opened)
+      and every id: StateId {
+        held(pager, id) == held(was, id) + Int(result == id) - opened.links_to(id)
+      }
   }
 
   if opened.is_empty() { return none }
 
+  proof if is_valid { targets_are_live(was, opened) }
   encoded = Encoded.of(opened)
   if stored.find(edit pager, encoded) is some(twin) {
     stored.add_reference(edit pager, twin)
-    for step in opened.steps { stored.drop_reference(edit pager, step.target) }
+    spec merged = pager
+    for at, step in opened.steps {
+      invariant pager.follows(merged)
+      invariant if pager.is_faithful and is_valid {
+        is_recounted(merged, pager, opened.steps[..at], -1)
+      }
+
+      stored.drop_reference(edit pager, step.target)
+    }
+
     return twin
   }
 
-  stored.add(edit pager, encoded)
+  id = stored.add(edit pager, encoded)
+  proof if pager.is_faithful and is_valid { adding(was, pager, id, opened) }
+  id
+}
+
+// Counts the references to a state that don't come from stored ones. The header has one to the
+// root, and during an edit the open states have the others.
+spec fn held(pager: Pager, id: StateId) -> Int {
+  pager.heap.references[id] - incoming(pager.states(), id)
+}
+
+// The stored states are all different, have no loop, and are counted at least as often as they're
+// linked to. This holds even during an edit.
+spec fn is_tidy(pager: Pager) -> Bool {
+  stored.is_sound(pager)
+    and pager.picture.is_reduced()
+    and every id: StateId { held(pager, id) >= 0 }
+}
+
+spec fn state_for(pager: Pager, reference: StateId?) -> State {
+  if reference is some(id) { pager.states()[id] } else { State.new() }
+}
+
+// Each of these steps' targets has gained or lost a reference.
+spec fn is_recounted(before: Pager, after: Pager, steps: [Step], change: Int) -> Bool {
+  stored.is_sound(after) and after.picture == before.picture and every id: StateId {
+    count = steps.count(step => step.target == id)
+    after.heap.references[id]
+      == before.heap.references[id] + if change > 0 { count } else { -count }
+  }
+}
+
+proof fn held_states_are_live(pager: Pager) {
+  require is_tidy(pager)
+  claim every id: StateId { held(pager, id) == 0 or is_live(pager.states(), id) }
+
+  stored.live_states_have_references(pager)
+}
+
+proof fn targets_are_live(pager: Pager, opened: State) {
+  require is_tidy(pager), every id: StateId { held(pager, id) >= opened.links_to(id) }
+  claim leads_to_live_states(pager.states(), opened)
+
+  held_states_are_live(pager)
+  prove every step in opened.steps { opened.links_to(step.target) > 0 }
+}
+
+// A state can go if its one reference is held, since then no step leads to it.
+proof fn removing(before: Pager, after: Pager, id: StateId) {
+  require is_tidy(before), held(before, id) > 0, before.heap.references[id] == 1
+  require stored.becomes(
+    before,
+    after,
+    before.picture.without(id),
+    before.heap.references.with_item_at(id, 0),
+  )
+  claim is_tidy(after) and agree(before.states(), after.states())
+  claim every other: StateId {
+    held(after, other)
+      == held(before, other) - Int(other == id) + before.states()[id].links_to(other)
+  }
+
+  automaton.replacing_a_state(before.states(), id, State.new())
+  prove every from in 0..before.states().size { before.states()[from].links_to(id) == 0 } by {
+    automaton.a_step_is_incoming(before.states(), from, id)
+  }
+
+  prove every from in before.states() {
+    every step in from.steps { step.target != id }
+  }
+
+  prove after.picture.is_reduced()
+}
+
+proof fn adding(before: Pager, after: Pager, id: StateId, added: State) {
+  require is_tidy(before), every other: StateId { held(before, other) >= added.links_to(other) }
+  require not is_live(before.states(), id), not added.is_empty(), not before.states().has(added)
+  require stored.becomes(
+    before,
+    after,
+    before.picture.with_state(id, added),
+    before.heap.references.with_item_at(id, 1),
+  )
+  claim is_tidy(after) and agree(before.states(), after.states())
+  claim every other: StateId {
+    held(after, other) == held(before, other) + Int(other == id) - added.links_to(other)
+  }
+
+  stored.live_states_have_references(before)
+  targets_are_live(before, added)
+  automaton.replacing_a_state(before.states(), id, added)
+  before.picture.stays_reduced(id, added)
 }

@@ -4,6 +4,7 @@ import io
 import ./chains { Chains }
 import ./heap { Heap }
 import ./memory { cells_of, has_bytes, overwritten, same_outside }
+import ./state { State }
 import ./stored { Picture }
 import ./sums
 
@@ -76,6 +77,8 @@ spec fn Pager.has_same_pages(self, earlier: Pager) -> Bool {
         and (not page.is_changed or page.bytes == earlier.pages[number].bytes)
     }
 }
+
+pub spec fn Pager.states(self) -> [State] { @picture.states }
 
 pub spec fn Pager.cells(self) -> [u32] { cells_of(@current) }
 

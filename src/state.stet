@@ -45,6 +45,9 @@ pub fn State.target(self, label: u8) -> StateId? {
   @steps[try @steps.find_where(step => step.label == label)].target
 }
 
+// Counts the steps that lead to this state.
+pub spec fn State.links_to(self, id: StateId) -> Int { @steps.count(step => step.target == id) }
+
 // Adds a step with a label that the state doesn't have.
 pub fn State.link(edit self, label: u8, target: StateId) {
   require every step in @steps { step.label != label }
@@ -52,6 +55,12 @@ pub fn State.link(edit self, label: u8, target: StateId) {
   claim every step: Step {
     @steps.has(step) == ((old @steps).has(step) or step == Step { label, target })
   }
+
+  claim every other: u8 {
+    @target(other) == if other == label { target } else { (old self).target(other) }
+  }
+
+  claim every id: StateId { @links_to(id) == (old self).links_to(id) + Int(id == target) }
 
   at = @steps.find_where(step => step.label > label) else @steps.size
   @steps.insert(at, Step { label, target })
@@ -64,6 +73,12 @@ pub fn State.unlink(edit self, label: u8) -> StateId? {
   claim every step: Step {
     @steps.has(step) == ((old @steps).has(step) and step.label != label)
   }
+
+  claim every other: u8 {
+    @target(other) == if other == label { none } else { (old self).target(other) }
+  }
+
+  claim every id: StateId { @links_to(id) == (old self).links_to(id) - Int(result == id) }
 
   @steps.remove(try @steps.find_where(step => step.label == label)).target
 }

@@ -31,6 +31,19 @@ pub spec fn Picture.without(self, id: StateId) -> Picture {
   Picture { ..self, states: @states.with_item_at(id, State.new()) }
 }
 
+// No two states are the same, and each was stored after its targets.
+pub spec fn Picture.is_reduced(self) -> Bool {
+  automaton.is_ranked(@states, @ranks)
+    and @next_rank >= 0
+    and every id: StateId { not is_live(@states, id) or @ranks[id] < @next_rank }
+}
+
+pub proof fn Picture.stays_reduced(self, id: StateId, added: State) {
+  require @is_reduced(), not is_live(@states, id), not @states.has(added)
+  require automaton.leads_to_live_states(@states, added)
+  claim @with_state(id, added).is_reduced()
+}
+
 // The file has just the states of `pager.picture`, each in its own slot and in the lookup table.
 pub spec fn is_sound(pager: Pager) -> Bool {
   opaque
@@ -39,9 +52,8 @@ pub spec fn is_sound(pager: Pager) -> Bool {
 
 spec fn is_in_file(pager: Pager, id: StateId) -> Bool {
   pager.chains.has(id) == pager.heap.is_live(id)
-    and is_live(pager.picture.states, id) == pager.heap.is_live(id)
-    and (not pager.heap.is_live(id)
-      or is_encoding_of(pager.heap.contents[id], pager.picture.states[id]))
+    and is_live(pager.states(), id) == pager.heap.is_live(id)
+    and (not pager.heap.is_live(id) or is_encoding_of(pager.heap.contents[id], pager.states()[id]))
 }
 
 spec fn is_encoding_of(bytes: [u8], whole: State) -> Bool {
@@ -74,9 +86,9 @@ pub spec fn becomes(before: Pager, after: Pager, picture: Picture, references: [
 
 pub proof fn live_states_have_references(pager: Pager) {
   require is_sound(pager)
-  claim pager.is_faithful and not is_live(pager.picture.states, 0)
+  claim pager.is_faithful and not is_live(pager.states(), 0)
   claim every id: StateId {
-    is_live(pager.picture.states, id) == (pager.heap.references[id] > 0)
+    is_live(pager.states(), id) == (pager.heap.references[id] > 0)
   }
 
   heap.live_slots_have_links(pager.cells(), pager.heap)
@@ -96,19 +108,14 @@ pub fn create(edit pager: Pager, expected_states: Size = 0) {
 
 pub fn load(edit pager: Pager, id: StateId) -> State {
   claim only_reads(old pager, pager)
-  claim if succeeds and goes_on(old pager, pager) and is_live(pager.picture.states, id) {
-    result == pager.picture.states[id]
+  claim if succeeds and goes_on(old pager, pager) and is_live(pager.states(), id) {
+    result == pager.states()[id]
   }
 
   loaded = slots.load(edit pager, id)
-  proof if goes_on(old pager, pager) and is_live(pager.picture.states, id) {
+  proof if goes_on(old pager, pager) and is_live(pager.states(), id) {
     prove is_in_file(old pager, id)
-    encodings_match(
-      pager.heap.contents[id],
-      loaded,
-      pager.heap.contents[id],
-      pager.picture.states[id],
-    )
+    encodings_match(pager.heap.contents[id], loaded, pager.heap.contents[id], pager.states()[id])
   }
 
   loaded
@@ -116,7 +123,7 @@ pub fn load(edit pager: Pager, id: StateId) -> State {
 
 pub fn references(edit pager: Pager, id: StateId) -> u32 {
   claim only_reads(old pager, pager)
-  claim if succeeds and goes_on(old pager, pager) and is_live(pager.picture.states, id) {
+  claim if succeeds and goes_on(old pager, pager) and is_live(pager.states(), id) {
     result == pager.heap.references[id]
   }
 
@@ -125,12 +132,12 @@ pub fn references(edit pager: Pager, id: StateId) -> u32 {
 
 pub fn add_reference(edit pager: Pager, id: StateId) {
   claim pager.follows(old pager)
-  claim if succeeds and goes_on(old pager, pager) and is_live((old pager).picture.states, id) {
+  claim if succeeds and goes_on(old pager, pager) and is_live((old pager).states(), id) {
     is_recounted(old pager, pager, id, 1)
   }
 
   slots.add_reference(edit pager, id)
-  proof if goes_on(old pager, pager) and is_live(pager.picture.states, id) {
+  proof if goes_on(old pager, pager) and is_live(pager.states(), id) {
     recounting(old pager, pager, id)
   }
 }
@@ -138,12 +145,12 @@ pub fn add_reference(edit pager: Pager, id: StateId) {
 // The state has to have another reference. The last one goes with `remove`.
 pub fn drop_reference(edit pager: Pager, id: StateId) {
   claim pager.follows(old pager)
-  claim if succeeds and goes_on(old pager, pager) and is_live((old pager).picture.states, id) {
+  claim if succeeds and goes_on(old pager, pager) and is_live((old pager).states(), id) {
     is_recounted(old pager, pager, id, -1)
   }
 
   slots.drop_reference(edit pager, id)
-  proof if goes_on(old pager, pager) and is_live(pager.picture.states, id) {
+  proof if goes_on(old pager, pager) and is_live(pager.states(), id) {
     recounting(old pager, pager, id)
   }
 }
@@ -166,7 +173,7 @@ pub fn Encoded.of(whole: State) -> Encoded {
 
 // Returns the stored state that's the same as this one, if there is one.
 pub fn find(edit pager: Pager, wanted: Encoded) -> StateId? {
-  spec states = (old pager).picture.states
+  spec states = (old pager).states()
   claim only_reads(old pager, pager)
   claim if succeeds and goes_on(old pager, pager) {
     match result {
@@ -199,7 +206,7 @@ pub fn add(edit pager: Pager, added: Encoded, reference_count: u32 = 1) -> State
   spec was = old pager
   claim pager.follows(was)
   claim if succeeds and goes_on(was, pager) and not added.state.is_empty() {
-    not is_live(was.picture.states, result)
+    not is_live(was.states(), result)
       and becomes(
         was,
         pager,
@@ -222,7 +229,7 @@ pub fn add(edit pager: Pager, added: Encoded, reference_count: u32 = 1) -> State
 // Takes out the state with this id, which is `removed`.
 pub fn remove(edit pager: Pager, id: StateId, removed: State) {
   spec was = old pager
-  spec is_valid = is_live(was.picture.states, id) and was.picture.states[id] == removed
+  spec is_valid = is_live(was.states(), id) and was.states()[id] == removed
   claim pager.follows(was)
   claim if succeeds and goes_on(was, pager) and is_valid {
     becomes(was, pager, was.picture.without(id), was.heap.references.with_item_at(id, 0))
@@ -249,7 +256,7 @@ pub fn set_total(edit pager: Pager, field: layout.Field, value: Size) {
 }
 
 proof fn recounting(before: Pager, after: Pager, id: StateId) {
-  require is_sound(before), is_live(before.picture.states, id)
+  require is_sound(before), is_live(before.states(), id)
   require slots.is_recounted(before, after, id, after.heap.references[id])
   require after.chains == before.chains, after.picture == before.picture
   claim is_sound(after) and root_id(after) == root_id(before)
