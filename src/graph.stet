@@ -16,9 +16,13 @@ pub data Change { word: Text, is_wanted: Bool }
 
 // One change for each word. They're sorted, so that each state on their paths is opened just once.
 pub type Batch { pub readonly changes: List<Change> }
-  claim every j in 0..@changes.size {
-    every i in 0..j { @changes[i].word != @changes[j].word }
+  claim names_each_word_once(@changes)
+
+spec fn names_each_word_once(changes: [Change]) -> Bool {
+  every j in 0..changes.size {
+    every i in 0..j { changes[i].word != changes[j].word }
   }
+}
 
 // Says whether the last change that names this word wants it, or returns none if none does.
 pub spec fn last_wish(changes: [Change], word: [u8]) -> Bool? {
@@ -39,10 +43,32 @@ pub data Tally { added: Size, removed: Size }
 
 // If several changes name one word, the last counts.
 pub fn Batch.of(take changes: List<Change>) -> Batch {
+  claim every word: Ending {
+    last_wish(result.changes, word.labels) == last_wish(old changes, word.labels)
+  }
+
   changes.reverse()
-  changes.sort_by(change => change.word[..])
+  sort_by_word(edit changes)
+  spec sorted = changes
+  proof deduping_leaves_no_word_twice(sorted)
   changes.dedup_by(change => change.word[..])
+  prove every word: Ending {
+    last_wish(changes, word.labels) == last_wish(old changes, word.labels)
+  } by {
+    reversing_puts_the_last_first(old changes, word.labels)
+    deduping_keeps_the_first(sorted, word.labels)
+  }
+
   Batch { changes }
+}
+
+fn sort_by_word(edit changes: List<Change>) {
+  claim is_grouped(changes)
+  claim every word: Ending {
+    first_change(changes, word.labels) == first_change(old changes, word.labels)
+  }
+
+  changes.sort_by(change => change.word[..])
 }
 
 // This is true of a new file, and each edit keeps it true. The header's link to the root is the
@@ -619,4 +645,41 @@ proof fn splitting_a_step(states: [State], short: Draft, long: Draft, word: [u8]
   unfold path_accepts(states, long.parents, long.labels, long.tip, word) 2
   unfold path_accepts(states, short.parents, short.labels, short.tip, word)
   if word.size > depth { prove word[depth..][1..] == word[depth + 1..] }
+}
+
+spec fn first_change(changes: [Change], word: [u8]) -> Change? {
+  changes.first_where(change => change.word.bytes == word)
+}
+
+proof fn reversing_puts_the_last_first(changes: [Change], word: [u8]) {
+  claim first_change(changes.reversed(), word)?.is_wanted == last_wish(changes, word)
+
+  if changes.last() is some(last) {
+    prove changes.reversed() == [last] + changes[..changes.size - 1].reversed()
+    reversing_puts_the_last_first(changes[..changes.size - 1], word)
+  }
+}
+
+proof fn deduping_keeps_the_first(changes: [Change], word: [u8]) {
+  claim first_change(changes.deduped_by(each => each.word[..]), word) == first_change(changes, word)
+
+  if changes.size > 0 { deduping_keeps_the_first(changes[..changes.size - 1], word) }
+}
+
+// The changes that name one word are next to each other.
+spec fn is_grouped(changes: [Change]) -> Bool {
+  every j in 0..changes.size {
+    every i in 0..j {
+      changes[i].word != changes[j].word or changes[j - 1].word == changes[j].word
+    }
+  }
+}
+
+proof fn deduping_leaves_no_word_twice(changes: [Change]) {
+  require is_grouped(changes)
+  claim names_each_word_once(changes.deduped_by(each => each.word[..]))
+
+  claim every kept in changes.deduped_by(each => each.word[..]) { changes.has(kept) }
+
+  if changes.size > 0 { deduping_leaves_no_word_twice(changes[..changes.size - 1]) }
 }
