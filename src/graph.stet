@@ -86,6 +86,14 @@ pub spec fn has_word(pager: Pager, word: [u8]) -> Bool {
   accepts(pager.states(), root_id(pager), word)
 }
 
+pub proof fn root_is_live(pager: Pager) {
+  require is_sound(pager)
+  claim is_live(pager.states(), root_id(pager)) == (root_id(pager) != 0)
+
+  stored.live_states_have_references(pager)
+  prove held(pager, u32(root_id(pager))) == Int(root_id(pager) != 0)
+}
+
 // Returns the pages of a graph with no words.
 pub fn new() -> Pager {
   claim if succeeds and result.is_faithful {
