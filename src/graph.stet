@@ -483,7 +483,7 @@ fn close(edit pager: Pager, opened: State) -> StateId? {
 
 // Counts the references to a state that don't come from stored ones. The header has one to the
 // root, and during an edit the open states have the others.
-spec fn held(pager: Pager, id: StateId) -> Int {
+pub spec fn held(pager: Pager, id: StateId) -> Int {
   pager.heap.references[id] - incoming(pager.states(), id)
 }
 
