@@ -17,6 +17,15 @@ pub spec fn state_accepts(states: [State], from: State, ending: [u8]) -> Bool {
   from.target(ending[0]) is some(target) and accepts(states, target, ending[1..])
 }
 
+// Returns the state that these labels lead to, or none if a step is missing.
+pub spec fn state_after(states: [State], id: Int, labels: [u8]) -> Int? {
+  decreases labels.size
+
+  label = labels.last() else return id
+  from = try states.get(try state_after(states, id, labels[..labels.size - 1]))
+  Int(try from.target(label))
+}
+
 // An `every` over this covers endings of any length, which one over a list doesn't.
 pub spec data Ending { labels: List<u8> }
 

@@ -13,6 +13,8 @@ import ./stored { Encoded }
 
 // Packing takes time in proportion to the file, so it waits until a share of the file is free.
 pub fn is_due(edit pager: Pager) -> Bool {
+  claim stored.only_reads(old pager, pager)
+
   layout.get(edit pager, :free_bytes) > pager.page_count() * page_size / 4
 }
 

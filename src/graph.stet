@@ -86,6 +86,47 @@ pub spec fn has_word(pager: Pager, word: [u8]) -> Bool {
   accepts(pager.states(), root_id(pager), word)
 }
 
+// No two live states are equivalent, and the root leads to each of them.
+pub spec fn is_minimal(pager: Pager) -> Bool {
+  opaque
+  automaton.has_no_equivalent_states(pager.states()) and every id: StateId {
+    if is_live(pager.states(), id) { is_in_use(pager, id) }
+  }
+}
+
+spec fn is_in_use(pager: Pager, id: StateId) -> Bool {
+  any beginning: Ending {
+    automaton.state_after(pager.states(), root_id(pager), beginning.labels) == id
+  }
+}
+
+pub proof fn sound_graphs_are_minimal(pager: Pager) {
+  require is_sound(pager)
+  claim is_minimal(pager)
+
+  automaton.ranked_states_differ(pager.states(), pager.picture.ranks)
+  prove every id: StateId {
+    if is_live(pager.states(), id) { is_in_use(pager, id) }
+  } by {
+    beginning = Ending { labels: path_to(pager, id) }
+    prove automaton.state_after(pager.states(), root_id(pager), beginning.labels) == id
+  }
+}
+
+// Any state but the root has its references from steps, so this goes back along those.
+spec fn path_to(pager: Pager, id: StateId) -> [u8] {
+  require is_sound(pager) and is_live(pager.states(), id)
+  claim automaton.state_after(pager.states(), root_id(pager), result) == id
+  decreases pager.picture.next_rank - pager.picture.ranks[id]
+
+  if id == root_id(pager) { return [] }
+  proof stored.live_states_have_references(pager)
+  prove incoming(pager.states(), id) > 0
+  parent = pager.states().find_where(from => from.links_to(id) > 0) else never
+  step = pager.states()[parent].steps.first_where(each => each.target == id) else never
+  path_to(pager, u32(parent)) + [step.label]
+}
+
 pub proof fn root_is_live(pager: Pager) {
   require is_sound(pager)
   claim is_live(pager.states(), root_id(pager)) == (root_id(pager) != 0)

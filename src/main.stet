@@ -4,9 +4,10 @@ import io
 import system
 import ./audit
 import ./compaction
-import ./graph { Batch, Change }
+import ./graph { Batch, Change, Tally }
+import ./journal
 import ./layout
-import ./pager { Damaged, Pager, TooLarge, page_size }
+import ./pager { Damaged, Image, Pager, TooLarge, page_size }
 import ./pattern { Pattern }
 import ./rack { Rack }
 import ./search { Everything, Filter }
@@ -89,14 +90,33 @@ fn read_changes(file: cli.FileOrDash) -> Batch {
   Batch.of(changes)
 }
 
-fn edit_list(list: Path, batch: Batch) {
-  tally = store.update(list, (edit pager) => {
-    applied = graph.apply(edit pager, batch)
-    if compaction.is_due(edit pager) { compaction.compact(edit pager) }
-    applied
-  })
+// This is all that `add`, `remove` and `apply` do with their words.
+fn edit_list(list: Path, batch: Batch, image: Image = Image {}) {
+  // What's committed is the list that was opened, with just the batch's changes, and it's minimal.
+  claim before journal.commit(_, _, edited) {
+    every Pager.open returned opened {
+      if graph.goes_on(opened, edited) { is_right_edit(opened, edited, batch) }
+    }
+  }
 
+  // An edit isn't reported until it's safe.
+  claim before io.write_stdout(_) { store.update returned _ }
+
+  tally = store.update(list, (edit pager) => edit_graph(edit pager, batch), image)
   io.write_stdout("added {tally.added}, removed {tally.removed}\n")
+}
+
+spec fn is_right_edit(before: Pager, after: Pager, batch: Batch) -> Bool {
+  graph.is_edited(before, after, batch) and graph.is_minimal(after) and graph.is_sound(after)
+}
+
+fn edit_graph(edit pager: Pager, batch: Batch) -> Tally {
+  claim if succeeds and graph.goes_on(old pager, pager) { is_right_edit(old pager, pager, batch) }
+
+  tally = graph.apply(edit pager, batch)
+  if compaction.is_due(edit pager) { compaction.compact(edit pager) }
+  proof if graph.goes_on(old pager, pager) { graph.sound_graphs_are_minimal(pager) }
+  tally
 }
 
 fn test_words(list: Path, given: Given) -> Exit {

@@ -60,7 +60,14 @@ pub type Pager {
     }
   }
 
-fn no_bytes() -> ProofOnly<List<u8>> { proof_only([]) }
+// For proofs: what a file holds when it's opened. A run can't know this, and doesn't depend on it,
+// so it passes the defaults. What's proved for every Image is true of the run, with the right one.
+pub data Image {
+  bytes: ProofOnly<List<u8>> = proof_only([]),
+  heap: ProofOnly<Heap> = proof_only(Heap.empty()),
+  chains: ProofOnly<Chains> = proof_only(Chains.empty()),
+  picture: ProofOnly<Picture> = proof_only(Picture.empty()),
+}
 
 spec fn page_of(bytes: [u8], number: Int) -> [u8] {
   start = number * page_size
@@ -122,18 +129,16 @@ pub fn Pager.new() -> Pager {
     memory.cell_is_four_bytes(current, cell)
   }
 
-  Pager { file: none, saved_page_count: 0, pages: [header], saved: no_bytes(), current }
+  Pager { file: none, saved_page_count: 0, pages: [header], saved: current, current }
 }
 
 // Keeps the header in memory, and at most `cache_pages` other unchanged pages.
-// `contents` stands for whatever the file holds. It doesn't affect a run, so what's proved for each
-// value of it is true of every run.
 pub fn Pager.open(
   take file: io.File,
   cache_pages: Size = default_cache_pages,
-  contents: ProofOnly<List<u8>> = no_bytes(),
+  image: Image = Image {},
 ) -> Pager {
-  claim if succeeds and result.is_faithful { result.cells() == cells_of(contents) }
+  claim if succeeds and result.is_faithful { result.cells() == cells_of(image.bytes) }
 
   header = read_page(file, 0)
   has_sums = not is_first_format(header)
@@ -148,10 +153,10 @@ pub fn Pager.open(
     fail Damaged { problem: "its size isn't the {count} pages that its header gives" }
   }
 
-  spec is_right_size = contents.size == count * page_size
+  spec is_right_size = image.bytes.size == count * page_size
   saved: ProofOnly<List<u8>> =
-    proof_only(if is_right_size { contents } else { repeated_byte(0, count * page_size) })
-  is_faithful: ProofOnly<Bool> = proof_only(is_right_size and header == page_of(contents, 0))
+    proof_only(if is_right_size { image.bytes } else { repeated_byte(0, count * page_size) })
+  is_faithful: ProofOnly<Bool> = proof_only(is_right_size and header == page_of(image.bytes, 0))
   var pages = List.filled(count, Page {})
   pages[0].bytes = header
   var pager = Pager {
@@ -163,6 +168,9 @@ pub fn Pager.open(
     saved,
     current: saved,
     is_faithful,
+    heap: image.heap,
+    chains: image.chains,
+    picture: image.picture,
   }
 
   // Every commit changes one of these, so they show whether the header itself is out of date.

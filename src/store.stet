@@ -4,7 +4,7 @@ import io
 import ./audit
 import ./compaction
 import ./journal
-import ./pager { Pager, is_first_format, read_page }
+import ./pager { Image, Pager, is_first_format, read_page }
 
 pub data NoList {}
 
@@ -37,12 +37,16 @@ pub fn read<T: Owned, E>(folder: Path, f: fn(edit Pager) -> T fails E) -> T {
 }
 
 // Calls `f` on the committed pages, and commits its changes unless it fails.
-pub fn update<T: Owned, E>(folder: Path, f: fn(edit Pager) -> T fails E) -> T {
+pub fn update<T: Owned, E>(
+  folder: Path,
+  f: fn(edit Pager) -> T fails E,
+  image: Image = Image {},
+) -> T {
   _lock = lock_list(folder, shared: false)
   recover(folder)
   upgrade(folder)
 
-  var pager = Pager.open(io.open(graph_path(folder)))
+  var pager = Pager.open(io.open(graph_path(folder)), image: image)
   result = f(edit pager)
   if pager.is_changed() {
     journal.commit(journal_path(folder), open_to_write(folder), pager)
