@@ -5,22 +5,49 @@ import ./pager { Damaged, Pager }
 import ./slots
 import ./state { State, StateId }
 
+// An `every` over this covers words of any length.
+pub spec data Word { letters: List<Char> }
+
 // Follows a word as it's spelled a letter at a time, so that whole branches can be skipped.
 pub trait Filter {
+  // Says whether the word with these letters fits.
+  spec wants(self, letters: [Char]) -> Bool
+
+  // The word so far.
+  spec spelled(self) -> [Char]
+
   // Adds the letter to the word so far, or returns false if no wanted word goes on that way.
   push(edit self, letter: Char) -> Bool
+    claim @spelled() == if result { (old self).spelled() + [letter] } else { (old self).spelled() }
+    claim every word: Word { @wants(word.letters) == (old self).wants(word.letters) }
+    claim result or every word: Word {
+      if (@spelled() + [letter]).is_prefix_of(word.letters) { not @wants(word.letters) }
+    }
 
   // Takes back the last letter that was added.
   pop(edit self)
+    claim if not (old self).spelled().is_empty() {
+      @spelled() == (old self).spelled()[..(old self).spelled().size - 1]
+    }
+    claim every word: Word { @wants(word.letters) == (old self).wants(word.letters) }
 
   is_satisfied(self) -> Bool
+    claim result == @wants(@spelled())
 }
 
-pub data Everything {}
+pub data Everything { letters: ProofOnly<List<Char>> = proof_only([]) }
 
 pub Everything is Filter {
-  fn push(edit self, _letter: Char) -> Bool { true }
-  fn pop(edit self) {}
+  spec fn wants(self, _letters: [Char]) -> Bool { true }
+  spec fn spelled(self) -> [Char] { @letters }
+
+  fn push(edit self, letter: Char) -> Bool {
+    @letters = proof_only(@letters + [letter])
+    true
+  }
+
+  fn pop(edit self) { @letters = proof_only(@letters[..max(@letters.size - 1, 0)]) }
+
   fn is_satisfied(self) -> Bool { true }
 }
 
