@@ -1,6 +1,7 @@
 // The words that a rack of letters can spell, using each tile at most once.
+import ./letters { Word }
 import ./pattern { blank }
-import ./search { Filter, Word }
+import ./search { Filter }
 
 // A rack spells a word if it has a blank for each letter that it's short of.
 pub spec fn spells(letters: [Char], tiles: [Char]) -> Bool {

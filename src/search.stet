@@ -1,12 +1,11 @@
 // Lists the words that a filter lets through, in order of their code points.
+import ./automaton { accepts, is_live, leads_to_live_states, state_accepts }
 import ./graph
 import ./layout
+import ./letters { Word, bytes_of, spelling }
 import ./pager { Damaged, Pager }
-import ./slots
-import ./state { State, StateId }
-
-// An `every` over this covers words of any length.
-pub spec data Word { letters: List<Char> }
+import ./state { State, StateId, Step }
+import ./stored { only_reads }
 
 // Follows a word as it's spelled a letter at a time, so that whole branches can be skipped.
 pub trait Filter {
@@ -52,56 +51,324 @@ pub Everything is Filter {
 }
 
 // A whole letter's worth of steps, from the state that's `depth` letters below the root.
-data Branch { depth: Size, letter: Char, target: StateId }
+// `beginning` has all the letters from the root to `target`.
+data Branch { depth: Size, letter: Char, target: StateId, beginning: ProofOnly<List<Char>> }
 
+// The filter has to be new.
 pub fn each_word<F: Filter, E>(edit pager: Pager, take filter: F, found: fn(Str) fails E) {
+  spec was = old pager
+  spec is_valid = graph.is_sound(was) and (old filter).spelled().is_empty()
+
+  // Each word of the list that the filter wants is reported once, and no other is.
+  claim if succeeds and pager.is_faithful and is_valid {
+    every text: Text { report(text).calls.size == Int(fits(was, old filter, text)) }
+  }
+
+  proof if is_valid { graph.root_is_live(was) }
   root = graph.root(edit pager) else return
   state_count = layout.get(edit pager, :state_count)
 
   // Words have no longest length, so this keeps its own stack and doesn't recurse.
-  var pending = List<Branch>(), word = "", depth = 0
-  start = slots.load(edit pager, root)
-  push_branches(edit pager, edit pending, 0, start, [])
+  var pending = List<Branch>(), word = "", depth: Size = 0
+  start = stored.load(edit pager, root)
+  push_branches(edit pager, edit pending, 0, start, [], proof_only([]))
+  prove if pager.is_faithful and is_valid {
+    every text: Text {
+      owed(was, pending, text.char_list())
+        == Int(not text.is_empty() and graph.has_word(was, text.bytes))
+    }
+  } by {
+    prove every text: Text {
+      owed(was, pending, text.char_list())
+        == Int(not text.is_empty() and graph.has_word(was, text.bytes))
+    } by {
+      any_word = Word { letters: text.char_list() }
+      letters.a_text_has_one_spelling(text, any_word.letters)
+      going_on(was, root, [], any_word.letters)
+    }
+  }
+
   while pending.pop() is some(branch) {
-    for _ in branch.depth..depth {
-      _ = word.pop()
-      filter.pop()
+    invariant only_reads(was, pager)
+    invariant every any_word: Word {
+      filter.wants(any_word.letters) == (old filter).wants(any_word.letters)
     }
 
+    invariant if pager.is_faithful and is_valid {
+      depth == filter.spelled().size
+        and word.bytes == spelling(filter.spelled())
+        and are_below(was, pending, filter.spelled())
+    }
+
+    invariant if pager.is_faithful and is_valid {
+      every text: Text {
+        report(text).calls.size
+            + (if (old filter).wants(text.char_list()) {
+              owed(was, pending, text.char_list())
+            } else {
+              0
+            })
+          == Int(fits(was, old filter, text))
+      }
+    }
+
+    back_up(edit filter, edit word, depth - branch.depth)
     depth = branch.depth
-    if not filter.push(branch.letter) { continue }
+    spec rest = pending
+    prove if pager.is_faithful and is_valid {
+      branch.beginning == filter.spelled() + [branch.letter]
+        and are_below(was, rest, filter.spelled())
+    }
+
+    if not filter.push(branch.letter) {
+      prove if pager.is_faithful and is_valid {
+        every text: Text {
+          not (old filter).wants(text.char_list()) or not leads_to(was, branch, text.char_list())
+        }
+      }
+
+      continue
+    }
+
     word.push_char(branch.letter)
     depth += 1
     if depth >= state_count { fail Damaged { problem: "a path in the graph has no end" } }
 
-    reached = slots.load(edit pager, branch.target)
-    if reached.is_final and filter.is_satisfied() { found(word) }
-    push_branches(edit pager, edit pending, depth, reached, [])
+    reached = stored.load(edit pager, branch.target)
+    if reached.is_final and filter.is_satisfied() { report(word, found) }
+    push_branches(edit pager, edit pending, depth, reached, [], branch.beginning)
+    proof if pager.is_faithful and is_valid {
+      prove word.bytes == spelling(branch.beginning)
+      visiting(was, branch, word, rest, pending)
+      prove filter.wants(Word { letters: word.char_list() }.letters)
+        == (old filter).wants(word.char_list())
+    }
+  }
+}
+
+spec fn fits<F: Filter>(pager: Pager, filter: F, word: Str) -> Bool {
+  not word.is_empty() and graph.has_word(pager, word.bytes) and filter.wants(word.char_list())
+}
+
+// A claim can count the calls of this, but not those of `found`.
+fn report<E>(word: Str, found: fn(Str) fails E) { found(word) }
+
+// Takes back this many letters.
+fn back_up<F: Filter>(edit filter: F, edit word: Text, count: Int) {
+  spec before = (old filter).spelled()
+  spec is_valid = 0 <= count <= before.size and old word.bytes == spelling(before)
+  claim every any_word: Word {
+    filter.wants(any_word.letters) == (old filter).wants(any_word.letters)
+  }
+
+  claim if is_valid {
+    filter.spelled() == before[..before.size - count] and word.bytes == spelling(filter.spelled())
+  }
+
+  for done in 0..count {
+    invariant every any_word: Word {
+      filter.wants(any_word.letters) == (old filter).wants(any_word.letters)
+    }
+
+    invariant if is_valid {
+      filter.spelled() == before[..before.size - done] and word.bytes == spelling(filter.spelled())
+    }
+
+    letters.drop_last_letter(edit word, proof_only(filter.spelled()))
+    filter.pop()
   }
 }
 
 // Pushes the letters that go on from a state, with the lowest on top. `begun` is the part of a
-// letter that led to it.
+// letter that led to it, and `spelled` has the `depth` letters before that.
 fn push_branches(
   edit pager: Pager,
   edit pending: List<Branch>,
   depth: Size,
   from: State,
   begun: [u8],
+  spelled: ProofOnly<List<Char>>,
 ) {
-  for step in reverse from.steps {
+  spec was = old pager
+  spec is_valid = graph.is_sound(was)
+    and leads_to_live_states(was.states(), from)
+    and depth == spelled.size
+    and are_below(was, old pending, spelled)
+    and has_no_letter(begun)
+  claim only_reads(was, pager)
+  claim if succeeds and pager.is_faithful and is_valid {
+    are_below(was, pending, spelled) and every word: Word {
+      owed(was, pending, word.letters)
+        == owed(was, old pending, word.letters)
+          + Int(goes_on_from(was, from, spelled, begun, word.letters))
+    }
+  }
+
+  for at, step in reverse from.steps {
+    invariant only_reads(was, pager)
+    invariant if pager.is_faithful and is_valid {
+      are_below(was, pending, spelled) and every word: Word {
+        owed(was, pending, word.letters)
+          == owed(was, old pending, word.letters)
+            + from.steps[at..].count(done => takes(was, done, spelled, begun, word.letters))
+      }
+    }
+
+    prove from.steps[at..] == [step] + from.steps[at + 1..]
     if begun.is_empty() and step.label < 0x80 {
-      pending.push(Branch { depth, letter: Char(step.label), target: step.target })
+      letter = Char(step.label)
+      pending.push(Branch {
+        depth,
+        letter,
+        target: step.target,
+        beginning: proof_only(spelled + [letter]),
+      })
+
+      proof ending_a_letter(was, step, spelled, begun, pending[pending.size - 1])
       continue
     }
 
     bytes = concat([begun, [step.label]])
-    if bytes.decode_char(0) is some((letter, _)) {
-      pending.push(Branch { depth, letter, target: step.target })
+    prove bytes == begun + [step.label]
+    if letters.first_letter(bytes) is some(letter) {
+      pending.push(Branch {
+        depth,
+        letter,
+        target: step.target,
+        beginning: proof_only(spelled + [letter]),
+      })
+
+      proof if is_valid {
+        ending_a_letter(was, step, spelled, begun, pending[pending.size - 1])
+      }
     } else {
       if bytes.size == 4 { fail Damaged { problem: "a word in the graph isn't UTF-8" } }
-      inside = slots.load(edit pager, step.target)
-      push_branches(edit pager, edit pending, depth, inside, bytes)
+      inside = stored.load(edit pager, step.target)
+      push_branches(edit pager, edit pending, depth, inside, bytes, spelled)
+      proof if is_valid { inside_a_letter(was, step, spelled, begun) }
     }
   }
+
+  proof one_step_is_taken(was, from, spelled, begun)
+}
+
+// The graph has this word, and its path goes along this branch.
+spec fn leads_to(pager: Pager, branch: Branch, word: [Char]) -> Bool {
+  branch.beginning.is_prefix_of(word)
+    and accepts(pager.states(), branch.target, spelling(word[branch.beginning.size..]))
+}
+
+// Counts the times that the walk is still to reach this word.
+spec fn owed(pager: Pager, pending: [Branch], word: [Char]) -> Int {
+  pending.count(branch => leads_to(pager, branch, word))
+}
+
+// Each branch leaves the path of these letters, and the deepest are on top.
+spec fn are_below(pager: Pager, pending: [Branch], spelled: [Char]) -> Bool {
+  every at, branch in pending {
+    branch.depth <= spelled.size
+      and branch.beginning == spelled[..branch.depth] + [branch.letter]
+      and is_live(pager.states(), branch.target)
+      and every below in 0..at { pending[below].depth <= branch.depth }
+  }
+}
+
+spec fn has_no_letter(begun: [u8]) -> Bool {
+  every letter: Char { not bytes_of(letter).is_prefix_of(begun) }
+}
+
+// Returns the word's bytes after `spelled` and `begun`, if those end before or inside a letter of
+// it.
+spec fn rest_of(word: [Char], spelled: [Char], begun: [u8]) -> [u8]? {
+  claim if result is some(rest) { rest.size > 0 }
+
+  if not spelled.is_prefix_of(word) or word.size == spelled.size { return none }
+  next = bytes_of(word[spelled.size])
+  if not begun.is_prefix_of(next) or begun.size == next.size { return none }
+  next[begun.size..] + spelling(word[spelled.size + 1..])
+}
+
+spec fn goes_on_from(
+  pager: Pager,
+  from: State,
+  spelled: [Char],
+  begun: [u8],
+  word: [Char],
+) -> Bool {
+  opaque
+  rest_of(word, spelled, begun) is some(rest) and state_accepts(pager.states(), from, rest)
+}
+
+spec fn takes(pager: Pager, step: Step, spelled: [Char], begun: [u8], word: [Char]) -> Bool {
+  opaque
+  rest_of(word, spelled, begun) is some(rest)
+    and rest[0] == step.label
+    and accepts(pager.states(), step.target, rest[1..])
+}
+
+proof fn one_step_is_taken(pager: Pager, from: State, spelled: [Char], begun: [u8]) {
+  claim every word: Word {
+    from.steps.count(step => takes(pager, step, spelled, begun, word.letters))
+      == Int(goes_on_from(pager, from, spelled, begun, word.letters))
+  }
+}
+
+proof fn ending_a_letter(pager: Pager, step: Step, spelled: [Char], begun: [u8], branch: Branch) {
+  require bytes_of(branch.letter) == begun + [step.label],
+    branch.beginning == spelled + [branch.letter],
+    branch.target == step.target
+  claim every word: Word {
+    leads_to(pager, branch, word.letters) == takes(pager, step, spelled, begun, word.letters)
+  } by {
+    if word.letters.size > spelled.size
+        and bytes_of(branch.letter).is_prefix_of(bytes_of(word.letters[spelled.size])) {
+      letters.no_letter_starts_another(branch.letter, word.letters[spelled.size])
+    }
+  }
+}
+
+proof fn inside_a_letter(pager: Pager, step: Step, spelled: [Char], begun: [u8]) {
+  require has_no_letter(begun + [step.label])
+  claim every word: Word {
+    takes(pager, step, spelled, begun, word.letters) == goes_on_from(
+      pager,
+      pager.states()[step.target],
+      spelled,
+      begun + [step.label],
+      word.letters,
+    )
+  }
+}
+
+// A branch leads to the word that it ends, and to those of the branches that go on from it.
+proof fn visiting(pager: Pager, branch: Branch, word: Str, rest: [Branch], pending: [Branch]) {
+  spec reached = pager.states()[branch.target]
+
+  require word.bytes == spelling(branch.beginning)
+  require every any_word: Word {
+    owed(pager, pending, any_word.letters)
+      == owed(pager, rest, any_word.letters)
+        + Int(goes_on_from(pager, reached, branch.beginning, [], any_word.letters))
+  }
+
+  claim word.char_list() == branch.beginning
+  claim every text: Text {
+    owed(pager, rest, text.char_list()) + Int(leads_to(pager, branch, text.char_list()))
+      == owed(pager, pending, text.char_list()) + Int(text == word and reached.is_final)
+  } by {
+    any_word = Word { letters: text.char_list() }
+    letters.a_text_has_one_spelling(text, branch.beginning)
+    going_on(pager, branch.target, branch.beginning, any_word.letters)
+  }
+
+  letters.a_text_has_one_spelling(word, branch.beginning)
+}
+
+proof fn going_on(pager: Pager, id: StateId, spelled: [Char], word: [Char]) {
+  claim goes_on_from(pager, pager.states()[id], spelled, [], word)
+    == (spelled.is_prefix_of(word)
+      and word.size > spelled.size
+      and accepts(pager.states(), id, spelling(word[spelled.size..])))
+
+  if word.size > spelled.size { letters.spelling_from(word, spelled.size) }
 }

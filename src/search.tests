@@ -3,6 +3,7 @@ import ./graph { Batch, Change }
 import ./model { Clue, Spelling, fills, spell, spells, write_clue }
 import ./pattern { Pattern }
 import ./rack { Rack }
+import ./slots
 
 with Fs, Disk, FileInfo, FileControl = FakeDisk.new()
 
