@@ -137,7 +137,7 @@ pub proof fn root_is_live(pager: Pager) {
 
 // Returns the pages of a graph with no words.
 pub fn new() -> Pager {
-  claim if succeeds and result.is_faithful {
+  claim if succeeds {
     is_sound(result) and every word: Ending { not has_word(result, word.labels) }
   }
 

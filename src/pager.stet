@@ -52,6 +52,8 @@ pub type Pager {
     page.bytes.size == page_size or (page.bytes.is_empty() and not page.is_changed)
   }
 
+  claim @file is not none or @is_faithful
+
   // The cache is never stale, and never drops a change.
   claim if @is_faithful {
     every number, page in @pages {

@@ -42,3 +42,9 @@ pub proof fn places_are_apart(a: Size, b: Size) {
   require 0 < a < b < max_pages
   claim place_of(a).page != place_of(b).page or (place_of(a).offset - place_of(b).offset).abs() >= 4
 }
+
+expect place_of(1) == Place { page: 0, offset: header_sums_at }
+expect place_of(512) == Place { page: 1, offset: 4 * 511 }
+expect place_of(513) == Place { page: 1, offset: 4 * 512 }
+expect place_of(region_size + 1) == Place { page: 0, offset: header_sums_at + 4 }
+expect place_of(region_size + 513) == Place { page: region_size + 1, offset: 4 * 512 }
