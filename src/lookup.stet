@@ -3,6 +3,8 @@
 // It's a hash table whose buckets are chains of slots. It grows by linear hashing, a bucket at a
 // time, so that no edit has to rewrite all of it. The header links to directory pages, and those
 // link to the pages of buckets.
+part proofs/lookup
+
 import xxh
 import ./chains { Chains, cell_in, has_pages, is_distinct, is_table }
 import ./heap { Heap }
@@ -414,24 +416,6 @@ fn put_back(edit pager: Pager, id: StateId) {
   push(edit pager, id, encoded)
 }
 
-proof fn only_the_stand_in_moves(encoded: [u8], count: Size) {
-  require 0 < count < 1 << 56
-  claim home(encoded, count) == count - highest_bit(count)
-    or home(encoded, count + 1) == home(encoded, count)
-
-  if encoded.size <= page_size { only_the_stand_in_splits(xxh.xxh64(encoded), count) }
-}
-
-proof fn only_the_stand_in_splits(hash: u64, count: Size) {
-  require 0 < count < 1 << 56
-  claim bucket_for(hash, count) == count - highest_bit(count)
-    or bucket_for(hash, count + 1) == bucket_for(hash, count)
-
-  half = highest_bit(count)
-  prove highest_bit(count + 1) == if count + 1 < 2 * half { half } else { 2 * half }
-  prove hash % (2 * half) == hash % (4 * half) or hash % (2 * half) == hash % (4 * half) - 2 * half
-}
-
 // Empties a bucket, and returns the states that it had.
 fn take_chain(edit pager: Pager, bucket: Size) -> List<StateId> {
   spec was = (old pager).chains
@@ -508,37 +492,4 @@ pub fn page_addresses(edit pager: Pager) -> List<Size> {
   }
 
   addresses
-}
-
-// The table isn't disturbed by storing or freeing a state that it doesn't list, or with an id of 0,
-// by a change to a count.
-pub proof fn slot_changes(before: Pager, after: Pager, id: StateId) {
-  require is_sound(before), slots.are_sound(after), after.chains == before.chains
-  require heap.keeps_table(before.cells(), before.heap, after.cells(), after.heap, id)
-  require id == 0 or not before.chains.has(id)
-  require every other: StateId {
-    other == id
-      or (after.heap.is_live(other) == before.heap.is_live(other)
-        and after.heap.contents[other] == before.heap.contents[other])
-  }
-
-  claim is_sound(after)
-    and layout.total(after.cells(), :root) == layout.total(before.cells(), :root)
-
-  heap.live_slots_have_links(before.cells(), before.heap)
-  chains.table_stays(before.cells(), before.heap, after.cells(), after.heap, before.chains, id)
-  prove not before.chains.has(0)
-}
-
-pub proof fn total_changes(before: Pager, after: Pager, field: layout.Field) {
-  require is_sound(before),
-    after.is_faithful,
-    after.chains == before.chains,
-    after.heap == before.heap
-  require field is :root | :word_count, layout.only_changes(before.cells(), after.cells(), field)
-  claim is_sound(after)
-
-  heap.live_slots_have_links(before.cells(), before.heap)
-  heap.slots_stay(before.cells(), before.heap, after.cells(), after.heap)
-  chains.total_changes(before.cells(), before.heap, before.chains, after.cells(), field)
 }
