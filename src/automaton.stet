@@ -88,14 +88,8 @@ pub proof fn endings_stay(a: [State], b: [State], from: State, ending: [u8]) {
   decreases ending.size
 
   if ending.size > 0 and from.target(ending[0]) is some(target) {
-    prove is_live(a, target) and is_live(b, target)
     endings_stay(a, b, a[target], ending[1..])
   }
-}
-
-pub proof fn a_step_is_incoming(states: [State], from: Int, id: StateId) {
-  require 0 <= from < states.size
-  claim states[from].links_to(id) <= incoming(states, id)
 }
 
 pub proof fn replacing_a_state(states: [State], at: Int, added: State) {

@@ -208,7 +208,6 @@ pub proof fn pushing(
 
   live_slots_have_links(before, heap)
   prove heap.role(head) == :bucket(bucket)
-  prove layout.total(after, :bucket_count) == layout.total(before, :bucket_count)
   prove has_pages(after, heap, was.directories, was.pages)
   prove has_chains(after, heap, was.with_first(id, bucket), layout.total(before, :bucket_count))
 }
@@ -236,7 +235,6 @@ pub proof fn unlinking(
   live_slots_have_links(before, heap)
   following(before, heap, was, cell, bucket, rank)
   prove heap.role(cell) is :bucket(_) | :link
-  prove layout.total(after, :bucket_count) == layout.total(before, :bucket_count)
   prove has_pages(after, heap, was.directories, was.pages)
   prove has_chains(after, heap, was.without(id), layout.total(before, :bucket_count))
 }
@@ -254,7 +252,6 @@ pub proof fn emptying(before: [u32], heap: Heap, was: Chains, after: [u32], buck
 
   live_slots_have_links(before, heap)
   prove heap.role(head) == :bucket(bucket)
-  prove layout.total(after, :bucket_count) == layout.total(before, :bucket_count)
   prove has_pages(after, heap, was.directories, was.pages)
   prove has_chains(after, heap, was.without_bucket(bucket), layout.total(before, :bucket_count))
 }
@@ -276,11 +273,6 @@ pub proof fn table_stays(
   claim is_table(after, now, chains)
   claim layout.total(after, :bucket_count) == layout.total(before, :bucket_count)
   claim layout.total(after, :root) == layout.total(before, :root)
-
-  live_slots_have_links(before, was)
-  prove layout.total(after, :bucket_count) == layout.total(before, :bucket_count)
-  prove has_pages(after, now, chains.directories, chains.pages)
-  prove has_chains(after, now, chains, layout.total(before, :bucket_count))
 }
 
 pub spec fn same_header(before: [u32], after: [u32]) -> Bool {
@@ -322,11 +314,7 @@ pub proof fn adding_directory(before: [u32], was: Heap, chains: Chains, after: [
     and keeps_slots(before, was, after, now)
     and keeps_totals(before, after)
 
-  live_slots_have_links(before, was)
-  growing(chains.directories, page)
-  prove keeps_totals(before, after)
   prove has_pages(after, now, grown.directories, grown.pages)
-  prove has_chains(after, now, grown, layout.total(before, :bucket_count))
 }
 
 pub proof fn adding_buckets(before: [u32], was: Heap, chains: Chains, after: [u32], page: Int) {
@@ -346,7 +334,6 @@ pub proof fn adding_buckets(before: [u32], was: Heap, chains: Chains, after: [u3
   live_slots_have_links(before, was)
   growing(chains.pages, page)
   prove was.role(cell_in(chains.directories, index)) == :page_link(index)
-  prove keeps_totals(before, after)
   prove has_pages(after, now, grown.directories, grown.pages)
   prove has_chains(after, now, grown, layout.total(before, :bucket_count))
 }
@@ -364,10 +351,6 @@ pub proof fn counting(before: [u32], heap: Heap, chains: Chains, after: [u32]) {
 
   claim is_table(after, heap, chains) and keeps_slots(before, heap, after, heap)
   claim layout.total(after, :root) == layout.total(before, :root)
-
-  live_slots_have_links(before, heap)
-  prove has_pages(after, heap, chains.directories, chains.pages)
-  prove has_chains(after, heap, chains, bucket_count)
 }
 
 pub proof fn total_changes(
@@ -381,9 +364,4 @@ pub proof fn total_changes(
   require field is :root | :word_count, layout.only_changes(before, after, field)
   claim is_table(after, heap, chains)
     and layout.total(after, :bucket_count) == layout.total(before, :bucket_count)
-
-  live_slots_have_links(before, heap)
-  prove layout.total(after, :bucket_count) == layout.total(before, :bucket_count)
-  prove has_pages(after, heap, chains.directories, chains.pages)
-  prove has_chains(after, heap, chains, layout.total(before, :bucket_count))
 }

@@ -68,6 +68,7 @@ pub fn compact(edit pager: Pager) {
 
     prove every word: Ending { has_word(pager, word.labels) == has_word(was, word.labels) } by {
       if ids.size > 0 {
+        // The old graph and the new one both accept what the snapshot does.
         copies_accept_the_same(live.states, was.states(), live.ids, ids.size - 1, word.labels)
         copies_accept_the_same(live.states, pager.states(), ids, ids.size - 1, word.labels)
       }

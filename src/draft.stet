@@ -107,6 +107,8 @@ fn Draft.move_to(edit self, edit pager: Pager, word: [u8]) {
     invariant pager.follows(old pager)
       and shared <= @labels.size
       and @labels[..shared] == word[..shared]
+
+    // Neither loop changes which words there are.
     invariant if pager.is_faithful and is_valid { keeps_words(old self, old pager, self, pager) }
 
     @close_tip(edit pager)
@@ -114,7 +116,6 @@ fn Draft.move_to(edit self, edit pager: Pager, word: [u8]) {
 
   for at in shared..word.size {
     invariant pager.follows(old pager) and @labels == word[..at]
-    invariant if pager.is_faithful and is_valid { keeps_words(old self, old pager, self, pager) }
 
     @open_child(edit pager, word[at])
   }
@@ -137,7 +138,6 @@ fn Draft.close_tip(edit self, edit pager: Pager) {
   if close(edit pager, child) is some(id) { @tip.link(label, id) }
 
   proof if pager.is_faithful and is_valid {
-    prove @is_open_in(pager)
     open_targets_are_live(old self, old pager)
     open_targets_are_live(self, pager)
     prove (old self).has_live_targets(pager.states())
@@ -170,13 +170,13 @@ fn Draft.open_child(edit self, edit pager: Pager, label: u8) {
   @labels.push(label)
 
   proof if pager.is_faithful and is_valid {
-    prove @is_open_in(pager)
     open_targets_are_live(old self, old pager)
     open_targets_are_live(self, pager)
     prove @has_live_targets((old pager).states())
     prove every word: Ending {
       @has_word(pager, word.labels) == (old self).has_word(old pager, word.labels)
     } by {
+      // Opening the child splits a step, and may take that child out of the file.
       splitting_a_step((old pager).states(), old self, self, word.labels)
       path_stays((old pager).states(), pager.states(), @parents, @labels, @tip, word.labels)
     }

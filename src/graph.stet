@@ -52,7 +52,6 @@ pub fn new() -> Pager {
 
   var pager = Pager.new()
   stored.create(edit pager)
-  proof if pager.is_faithful { stored.live_states_have_references(pager) }
   pager
 }
 
@@ -69,10 +68,8 @@ pub fn has(edit pager: Pager, word: Str) -> Bool {
   claim only_reads(old pager, pager)
   claim if succeeds and goes_on(old pager, pager) { result == has_word(old pager, word.bytes) }
 
-  proof if is_sound(pager) { held_states_are_live(pager) }
   var id = root(edit pager) else return false
   for at, label in word.bytes {
-    invariant only_reads(old pager, pager)
     invariant if goes_on(old pager, pager) {
       is_live(pager.states(), id)
         and accepts(pager.states(), id, word.bytes[at..]) == has_word(old pager, word.bytes)
@@ -155,11 +152,6 @@ fn find_needed(edit pager: Pager, changes: [Change]) -> List<Bool> {
   var is_needed = List<Bool>()
   for at, change in changes {
     invariant only_reads(was, pager) and is_needed.size == at
-    invariant if goes_on(was, pager) {
-      every i in 0..at {
-        is_needed[i] == (has_word(was, changes[i].word.bytes) != changes[i].is_wanted)
-      }
-    }
 
     is_needed.push(has(edit pager, change.word) != change.is_wanted)
   }

@@ -157,10 +157,6 @@ proof fn slot_stays(before: [u32], was: Heap, after: [u32], now: Heap, id: State
   }
 
   claim is_slot(after, now, id)
-
-  if was.is_live(id) {
-    memory.bytes_stay(before, after, 4 * id + 8, was.contents[id])
-  }
 }
 
 pub proof fn recounting(
@@ -176,10 +172,7 @@ pub proof fn recounting(
   require now == Heap { ..was, references: was.references.with_item_at(id, count) }
   claim is_heap(after, now) and keeps_table(before, was, after, now, 0)
 
-  prove is_slot(before, was, id)
-  prove every other: StateId { is_slot(after, now, other) } by {
-    slot_stays(before, was, after, now, other)
-  }
+  prove every other: StateId { is_slot(after, now, other) }
 }
 
 pub proof fn slots_stay(before: [u32], was: Heap, after: [u32], now: Heap) {
@@ -187,7 +180,6 @@ pub proof fn slots_stay(before: [u32], was: Heap, after: [u32], now: Heap) {
   claim is_heap(after, now)
 
   prove every id: StateId { is_slot(after, now, id) } by { slot_stays(before, was, after, now, id) }
-  prove layout.total(after, :fresh_slot) == layout.total(before, :fresh_slot)
 }
 
 pub spec fn Heap.with_slot(self, id: StateId, step_count: Int) -> Heap {
@@ -216,7 +208,6 @@ pub proof fn cutting(before: [u32], was: Heap, after: [u32], id: StateId, step_c
   end = id / cells_per_page * cells_per_page + usable_size / 4
   prove id >= cells_per_page and end <= after.size
   prove every cell in id..end { was.role(cell) is :unused and cell_at(after, cell) == 0 }
-  prove is_slot(before, was, id)
   prove is_slot(after, now, id)
   prove every other: StateId { is_slot(after, now, other) } by {
     if other != id { slot_stays(before, was, after, now, other) }
@@ -236,7 +227,6 @@ pub proof fn reusing(before: [u32], heap: Heap, after: [u32], id: StateId, step_
   claim is_heap(after, heap) and heap.roles[id] == :count(step_count) and not heap.is_live(id)
   claim keeps_table(before, heap, after, heap, 0)
 
-  prove is_slot(before, heap, id)
   prove every other: StateId { is_slot(after, heap, other) } by {
     slot_stays(before, heap, after, heap, other)
   }
@@ -269,11 +259,6 @@ pub proof fn filling(
 
   claim is_heap(after, now) and keeps_table(before, was, after, now, id)
 
-  prove is_slot(before, was, id)
-  prove every cell in 0..before.size {
-    after[cell] == before[cell] or cell == id or cell == id + 1 or was.role(cell) == :body(id)
-  }
-
   prove is_slot(after, now, id)
   prove every other: StateId { is_slot(after, now, other) } by {
     if other != id { slot_stays(before, was, after, now, other) }
@@ -293,7 +278,6 @@ pub proof fn freeing(before: [u32], was: Heap, after: [u32], id: StateId, step_c
   claim is_heap(after, now) and keeps_table(before, was, after, now, id)
 
   prove is_slot(before, was, id)
-  prove is_slot(after, now, id)
   prove every other: StateId { is_slot(after, now, other) } by {
     if other != id { slot_stays(before, was, after, now, other) }
   }

@@ -26,15 +26,7 @@ pub fn drop_last_letter(edit word: Text, letters: ProofOnly<List<Char>>) {
     word.bytes == spelling(letters[..letters.size - 1])
   }
 
-  prove letters.is_empty() or letters == letters[..letters.size - 1] + [letters[letters.size - 1]]
   _ = word.pop()
-}
-
-pub proof fn no_letter_starts_another(a: Char, b: Char) {
-  require bytes_of(a).is_prefix_of(bytes_of(b))
-  claim a == b
-
-  prove first_letter(bytes_of(b)) == a and first_letter(bytes_of(b)) == b
 }
 
 pub proof fn a_text_has_one_spelling(word: Str, letters: [Char]) {
@@ -44,13 +36,6 @@ pub proof fn a_text_has_one_spelling(word: Str, letters: [Char]) {
   utf8_back(spelling(letters), word.bytes)
 }
 
-pub proof fn spelling_from(letters: [Char], at: Int) {
-  require 0 <= at < letters.size
-  claim spelling(letters[at..]) == bytes_of(letters[at]) + spelling(letters[at + 1..])
-
-  prove letters[at..] == [letters[at]] + letters[at + 1..]
-}
-
 proof fn spelling_is_utf8(letters: [Char]) {
   claim is_utf8(spelling(letters))
   claim utf8_chars(spelling(letters)) == letters.map(letter => Int(u32(letter)))
@@ -58,7 +43,6 @@ proof fn spelling_is_utf8(letters: [Char]) {
   if letters.last() is some(last) {
     front = letters[..letters.size - 1]
     spelling_is_utf8(front)
-    prove letters == front + [last]
     utf8_push(spelling(front), Int(last))
   }
 }

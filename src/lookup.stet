@@ -66,7 +66,6 @@ pub fn create(edit pager: Pager, expected_states: Size = 0) {
   pager.heap = proof_only(Heap.empty())
   pager.chains = proof_only(Chains.empty())
   for _ in 0..max(expected_states.ceil_div(states_per_bucket), 1) {
-    invariant pager.follows(old pager)
     invariant if pager.is_faithful and was_blank { is_intact(pager) and is_empty(pager) }
 
     _ = add_bucket(edit pager)
@@ -159,7 +158,6 @@ fn link_to(edit pager: Pager, encoded: [u8]) -> Size? {
   for _ in 0..=layout.get(edit pager, :state_count) {
     spec rank = pager.chains.rank_before(link / 4, bucket)
 
-    invariant only_reads(old pager, pager)
     invariant if is_sound(pager) and is_encoded(encoded) {
       link % 4 == 0
         and 0 <= bucket < buckets(pager)
@@ -383,7 +381,6 @@ fn split(edit pager: Pager) {
     every id: StateId { is_in_place(pager, id) }
   } by {
     prove every id: StateId { is_in_place(pager, id) } by {
-      prove is_in_place(old pager, id)
       only_the_stand_in_moves(pager.heap.contents[id], added)
     }
   }
@@ -451,7 +448,6 @@ fn states_in(edit pager: Pager, bucket: Size) -> List<StateId> {
   var ids = List<StateId>(), link = bucket_link(edit pager, bucket)
   spec var rank = pager.chains.pushed.size + 0
   for _ in 0..=layout.get(edit pager, :state_count) {
-    invariant only_reads(old pager, pager)
     invariant if is_intact(pager) and bucket < buckets(pager) {
       link % 4 == 0
         and pager.chains.is_link(link / 4, bucket, rank)
@@ -460,10 +456,6 @@ fn states_in(edit pager: Pager, bucket: Size) -> List<StateId> {
           ids.has(other)
             == (pager.chains.bucket_of(other) == bucket and pager.chains.rank(other) >= rank)
         }
-    }
-
-    proof if is_intact(pager) and bucket < buckets(pager) {
-      chains.following(pager.cells(), pager.heap, pager.chains, link / 4, bucket, rank)
     }
 
     id = pager.get32(link)

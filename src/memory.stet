@@ -49,70 +49,3 @@ pub proof fn cell_is_four_bytes(bytes: [u8], cell: Int) {
   require 0 <= cell < bytes.size / 4
   claim cells_of(bytes)[cell] == bytes.load_le32(4 * cell)
 }
-
-proof fn byte_is_in_its_cell(bytes: [u8], address: Int) {
-  require bytes.size % 4 == 0, 0 <= address < bytes.size
-  claim byte_at(cells_of(bytes), address) == bytes[address]
-
-  cell_is_four_bytes(bytes, address / 4)
-  unfold byte_at(cells_of(bytes), address)
-  cases address % 4
-}
-
-pub proof fn cells_have_their_bytes(bytes: [u8], start: Int, end: Int) {
-  require bytes.size % 4 == 0, 0 <= start <= end <= bytes.size
-  claim has_bytes(cells_of(bytes), start, bytes[start..end])
-
-  prove every i in 0..end - start { byte_at(cells_of(bytes), start + i) == bytes[start + i] } by {
-    byte_is_in_its_cell(bytes, start + i)
-  }
-}
-
-pub proof fn overwriting_cells(bytes: [u8], address: Int, part: [u8]) {
-  require bytes.size % 4 == 0, 0 <= address <= bytes.size - part.size
-
-  spec after = cells_of(overwritten(bytes, address, part))
-  claim same_outside(cells_of(bytes), after, address / 4, (address + part.size + 3) / 4)
-  claim has_bytes(after, address, part)
-
-  written = overwritten(bytes, address, part)
-  cells_have_their_bytes(written, address, address + part.size)
-  prove written[address..address + part.size] == part
-  prove every cell in 0..bytes.size / 4 {
-    address / 4 <= cell < (address + part.size + 3) / 4 or after[cell] == cells_of(bytes)[cell]
-  } by {
-    cell_is_four_bytes(bytes, cell)
-    cell_is_four_bytes(written, cell)
-  }
-}
-
-pub proof fn adding_zeros(bytes: [u8], count: Int) {
-  require bytes.size % 4 == 0, count >= 0
-
-  spec longer = bytes + repeated_byte(0, count)
-  claim every cell, value in cells_of(longer) { value == cell_at(cells_of(bytes), cell) } by {
-    cell_is_four_bytes(longer, cell)
-    if cell < bytes.size / 4 { cell_is_four_bytes(bytes, cell) }
-  }
-}
-
-pub proof fn bytes_are_unique(cells: [u32], address: Int, a: [u8], b: [u8]) {
-  require has_bytes(cells, address, a), has_bytes(cells, address, b), a.size == b.size
-  claim a == b
-}
-
-pub proof fn bytes_stay(before: [u32], after: [u32], address: Int, bytes: [u8]) {
-  require address >= 0, has_bytes(before, address, bytes)
-  require every cell in address / 4..(address + bytes.size + 3) / 4 {
-    cell_at(after, cell) == cell_at(before, cell)
-  }
-
-  claim has_bytes(after, address, bytes)
-
-  prove every i in 0..bytes.size { byte_at(after, address + i) == bytes[i] } by {
-    prove byte_at(before, address + i) == bytes[i]
-    prove cell_at(after, (address + i) / 4) == cell_at(before, (address + i) / 4)
-    unfold byte_at(after, address + i)
-    unfold byte_at(before, address + i)
-  }
-}

@@ -127,9 +127,6 @@ pub fn Pager.new() -> Pager {
   var header = blank_page()
   header.bytes[..magic.size].copy_from(magic)
   current: ProofOnly<List<u8>> = proof_only(header.bytes)
-  prove every cell in user_header_at / 4..page_size / 4 { cells_of(current)[cell] == 0 } by {
-    memory.cell_is_four_bytes(current, cell)
-  }
 
   Pager { file: none, saved_page_count: 0, pages: [header], saved: current, current }
 }
@@ -252,9 +249,6 @@ pub proof fn Pager.reads_its_bytes(self, address: Int, bytes: [u8]) {
   require 0 <= address < 4 * @cells().size, address % page_size + bytes.size <= usable_size
   require has_bytes(@cells(), address, bytes)
   claim @bytes_from(address).starts_with(bytes)
-
-  memory.cells_have_their_bytes(@current, address, address + bytes.size)
-  memory.bytes_are_unique(@cells(), address, bytes, @current[address..address + bytes.size])
 }
 
 // Calls `f` with the bytes from this address to the end of its page, which are at least `size`.
@@ -279,7 +273,6 @@ pub fn Pager.write(edit self, address: Size, bytes: [u8]) {
   }
 
   @view(address, bytes.size, _ => {})  // This loads the page, and checks that the bytes fit.
-  proof memory.overwriting_cells(@current, address, bytes)
   @store(address / page_size, address % page_size, bytes)
 }
 
@@ -289,16 +282,10 @@ fn Pager.store(edit self, number: Size, offset: Size, bytes: [u8]) {
   require not @pages[number].bytes.is_empty()
   claim @current == overwritten(old @current, number * page_size + offset, bytes)
 
-  spec before = @current
   edit page = @pages[number]
   page.bytes[offset..offset + bytes.size].copy_from(bytes)
   page.is_changed = true
   @current = proof_only(overwritten(@current, number * page_size + offset, bytes))
-  prove every other in 0..@pages.size {
-    other == number or page_of(@current, other) == page_of(before, other)
-  }
-
-  prove page_of(@current, number) == overwritten(page_of(before, number), offset, bytes)
 }
 
 pub fn Pager.get32(edit self, address: Size) -> u32 {
@@ -307,7 +294,6 @@ pub fn Pager.get32(edit self, address: Size) -> u32 {
     address / 4 < @cells().size and result == @cells()[address / 4]
   }
 
-  proof if address / 4 < @cells().size { memory.cell_is_four_bytes(@current, address / 4) }
   @view(address, 4, bytes => bytes.load_le32(0))
 }
 
@@ -318,18 +304,12 @@ pub fn Pager.set32(edit self, address: Size, value: u32) {
   }
 
   @write(address, value.le_bytes())
-  proof memory.cell_is_four_bytes(@current, address / 4)
 }
 
 pub fn Pager.get64(edit self, address: Size) -> u64 {
   claim @cells() == (old self).cells() and @follows(old self)
   claim if succeeds and @is_faithful and address % 4 == 0 {
     result == memory.pair_at(@cells(), address / 4)
-  }
-
-  proof if address / 4 + 1 < @cells().size {
-    memory.cell_is_four_bytes(@current, address / 4)
-    memory.cell_is_four_bytes(@current, address / 4 + 1)
   }
 
   @view(address, 8, bytes => bytes.load_le64(0))
@@ -343,7 +323,6 @@ pub fn Pager.set64(edit self, address: Size, value: u64) {
   }
 
   @write(address, value.le_bytes())
-  proof memory.cell_is_four_bytes(@current, address / 4)
   proof memory.cell_is_four_bytes(@current, address / 4 + 1)
 }
 
@@ -362,7 +341,6 @@ pub fn Pager.add_page(edit self) -> Size {
   if sums.is_sum_page(@pages.size) { @pages.push(blank_page()) }
   @pages.push(blank_page())
   spec added = repeated_byte(0, @pages.size * page_size - @current.size)
-  proof memory.adding_zeros(@current, added.size)
   @current = proof_only(@current + added)
   @pages.size - 1
 }
@@ -378,9 +356,6 @@ pub fn Pager.clear(edit self) {
   @write(user_header_at, [0; usable_size - user_header_at])
   @pages.truncate(1)
   @current = proof_only(@current[..page_size])
-  prove every cell in user_header_at / 4..usable_size / 4 { cells_of(@current)[cell] == 0 } by {
-    memory.cell_is_four_bytes(@current, cell)
-  }
 
   @loaded = Deque()
 }

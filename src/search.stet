@@ -74,21 +74,7 @@ pub fn each_word<F: Filter, E>(edit pager: Pager, take filter: F, found: fn(Str)
   var pending = List<Branch>(), word = "", depth: Size = 0
   start = stored.load(edit pager, root)
   push_branches(edit pager, edit pending, 0, start, [], proof_only([]))
-  prove if pager.is_faithful and is_valid {
-    every text: Text {
-      owed(was, pending, text.char_list())
-        == Int(not text.is_empty() and graph.has_word(was, text.bytes))
-    }
-  } by {
-    prove every text: Text {
-      owed(was, pending, text.char_list())
-        == Int(not text.is_empty() and graph.has_word(was, text.bytes))
-    } by {
-      any_word = Word { letters: text.char_list() }
-      letters.a_text_has_one_spelling(text, any_word.letters)
-      going_on(was, root, [], any_word.letters)
-    }
-  }
+  proof if pager.is_faithful and is_valid { starting(was, root, pending) }
 
   while pending.pop() is some(branch) {
     invariant only_reads(was, pager)
@@ -102,6 +88,7 @@ pub fn each_word<F: Filter, E>(edit pager: Pager, take filter: F, found: fn(Str)
         and are_below(was, pending, filter.spelled())
     }
 
+    // A wanted word has either been reported, or is still to be reached by just one branch.
     invariant if pager.is_faithful and is_valid {
       every text: Text {
         report(text).calls.size
@@ -168,10 +155,6 @@ fn back_up<F: Filter>(edit filter: F, edit word: Text, count: Int) {
   }
 
   for done in 0..count {
-    invariant every any_word: Word {
-      filter.wants(any_word.letters) == (old filter).wants(any_word.letters)
-    }
-
     invariant if is_valid {
       filter.spelled() == before[..before.size - done] and word.bytes == spelling(filter.spelled())
     }

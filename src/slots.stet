@@ -50,9 +50,6 @@ pub fn load_encoded(edit pager: Pager, id: StateId) -> List<u8> {
 
   loaded = load(edit pager, id)
   encoded = loaded.encode()
-  proof if are_sound(pager) and pager.heap.is_live(id) {
-    state.a_state_has_one_encoding(loaded, encoded, pager.heap.contents[id])
-  }
 
   encoded
 }

@@ -122,15 +122,9 @@ pub fn Snapshot.reference_counts(self) -> List<u32> {
   }
 
   var counts = List.filled(@states.size, u32(0))
-  for at, each in @states {
-    invariant counts.size == @states.size
-    invariant every id: StateId {
-      if id < counts.size { counts[id] == automaton.incoming(@states[..at], id) }
-    }
-
+  for each in @states {
     spec before = counts
     for i, step in each.steps {
-      invariant counts.size == @states.size
       invariant every id: StateId {
         if id < counts.size {
           counts[id] == before[id] + each.steps[..i].count(done => done.target == id)

@@ -141,22 +141,8 @@ pub fn decode(bytes: [u8]) -> State? {
 }
 
 // The lookup table merges two states if a stored one starts with the other's bytes. This is why
-// that never merges two different states.
+// that never merges two different states, and `slots.holds` claims it of the real comparison.
 pub proof fn only_equal_states_match(stored: [u8], a: State, b: State) {
   require a.steps.size <= max_steps and b.steps.size <= max_steps
   claim if stored.starts_with(a.encode()) and stored.starts_with(b.encode()) { a == b }
-}
-
-pub proof fn a_state_has_one_encoding(state: State, a: [u8], b: [u8]) {
-  require is_encoding(a, state.steps.size), encodes(a, state.is_final, state.steps)
-  require is_encoding(b, state.steps.size), encodes(b, state.is_final, state.steps)
-  claim a == b
-
-  prove every at in head_size..a.size { a[at] == b[at] } by {
-    i = (at - head_size) / step_size
-    start = head_size + step_size * i
-    prove a[start] == state.steps[i].label and b[start] == state.steps[i].label
-    prove a.load_le32(start + 1) == b.load_le32(start + 1)
-    cases at - start
-  }
 }

@@ -90,9 +90,6 @@ pub proof fn live_states_have_references(pager: Pager) {
   claim every id: StateId {
     is_live(pager.states(), id) == (pager.heap.references[id] > 0)
   }
-
-  heap.live_slots_have_links(pager.cells(), pager.heap)
-  prove is_in_file(pager, 0)
 }
 
 // Starts a file with no states, in a pager that has just a blank header.
@@ -113,10 +110,6 @@ pub fn load(edit pager: Pager, id: StateId) -> State {
   }
 
   loaded = slots.load(edit pager, id)
-  proof if goes_on(old pager, pager) and is_live(pager.states(), id) {
-    prove is_in_file(old pager, id)
-    encodings_match(pager.heap.contents[id], loaded, pager.heap.contents[id], pager.states()[id])
-  }
 
   loaded
 }
@@ -186,15 +179,6 @@ pub fn find(edit pager: Pager, wanted: Encoded) -> StateId? {
     every id: StateId {
       lookup.lists(pager, id, wanted.bytes) == (is_live(states, id) and states[id] == wanted.state)
     }
-  } by {
-    prove every id: StateId {
-      lookup.lists(pager, id, wanted.bytes) == (is_live(states, id) and states[id] == wanted.state)
-    } by {
-      prove is_in_file(pager, id)
-      if is_live(states, id) {
-        encodings_match(pager.heap.contents[id], states[id], wanted.bytes, wanted.state)
-      }
-    }
   }
 
   lookup.find(edit pager, wanted.bytes)
@@ -216,10 +200,7 @@ pub fn add(edit pager: Pager, added: Encoded, reference_count: u32 = 1) -> State
   }
 
   id = slots.allocate(edit pager, added.bytes, reference_count)
-  proof if goes_on(was, pager) {
-    prove is_in_file(was, id)
-    lookup.slot_changes(was, pager, id)
-  }
+  proof if goes_on(was, pager) { lookup.slot_changes(was, pager, id) }
 
   lookup.insert(edit pager, id, added.bytes)
   pager.picture = proof_only(pager.picture.with_state(id, added.state))
@@ -261,15 +242,5 @@ proof fn recounting(before: Pager, after: Pager, id: StateId) {
   require after.chains == before.chains, after.picture == before.picture
   claim is_sound(after) and root_id(after) == root_id(before)
 
-  prove is_in_file(before, id)
-
   lookup.slot_changes(before, after, 0)
-}
-
-// Two states have the same bytes exactly if they're the same.
-proof fn encodings_match(a_bytes: [u8], a: State, b_bytes: [u8], b: State) {
-  require is_encoding_of(a_bytes, a), is_encoding_of(b_bytes, b)
-  claim (a_bytes == b_bytes) == (a == b)
-
-  if a == b { state.a_state_has_one_encoding(a, a_bytes, b_bytes) }
 }

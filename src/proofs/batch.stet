@@ -9,7 +9,6 @@ proof fn reversing_puts_the_last_first(changes: [Change], word: [u8]) {
   claim first_change(changes.reversed(), word)?.is_wanted == last_wish(changes, word)
 
   if changes.last() is some(last) {
-    prove changes.reversed() == [last] + changes[..changes.size - 1].reversed()
     reversing_puts_the_last_first(changes[..changes.size - 1], word)
   }
 }

@@ -22,17 +22,6 @@ proof fn copies_differ(pager: Pager, live: Snapshot) {
   claim minimal.is_reduced(live.states) and live.states.size <= id_count
 
   pigeonhole_in_range(live.ids, id => Int(id), 0, id_count)
-  prove every b in 0..live.states.size {
-    every a in 0..b { live.states[a] != live.states[b] }
-  } by {
-    same_renumbering(
-      live.states[a],
-      pager.states()[live.ids[a]],
-      live.states[b],
-      pager.states()[live.ids[b]],
-      live.ids,
-    )
-  }
 }
 
 // Renumbering keeps different states apart, and equal ones equal.
@@ -81,7 +70,6 @@ proof fn packing(
 
   automaton.replacing_a_state(before.states(), id, renamed)
   renumbering_keeps_links(copies[at], renamed, ids)
-  prove copies[..at + 1] == copies[..at] + [copies[at]]
   prove every earlier in copies[..at + 1] { earlier.links_to(u32(at)) == 0 }
   prove incoming(copies[..at + 1], u32(at)) == 0
 }
@@ -97,10 +85,7 @@ proof fn copies_accept_the_same(
   claim accepts(copies, at, ending) == accepts(states, ids[at], ending)
   decreases ending.size
 
-  prove is_renumbered(copies[at], states[ids[at]], ids)
-
   if ending.size > 0 and copies[at].target(ending[0]) is some(target) {
-    prove states[ids[at]].target(ending[0]) == ids[target]
     copies_accept_the_same(copies, states, ids, target, ending[1..])
   }
 }

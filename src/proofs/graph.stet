@@ -31,24 +31,16 @@ spec fn path_to(pager: Pager, id: StateId) -> [u8] {
 pub proof fn root_is_live(pager: Pager) {
   require is_sound(pager)
   claim is_live(pager.states(), root_id(pager)) == (root_id(pager) != 0)
-
-  stored.live_states_have_references(pager)
-  prove held(pager, u32(root_id(pager))) == Int(root_id(pager) != 0)
 }
 
 proof fn held_states_are_live(pager: Pager) {
   require is_tidy(pager)
   claim every id: StateId { held(pager, id) == 0 or is_live(pager.states(), id) }
-
-  stored.live_states_have_references(pager)
 }
 
 proof fn targets_are_live(pager: Pager, opened: State) {
   require is_tidy(pager), every id: StateId { held(pager, id) >= opened.links_to(id) }
   claim leads_to_live_states(pager.states(), opened)
-
-  held_states_are_live(pager)
-  prove every step in opened.steps { opened.links_to(step.target) > 0 }
 }
 
 // A state can go if its one reference is held, since then no step leads to it.
@@ -64,15 +56,6 @@ proof fn removing(before: Pager, after: Pager, id: StateId) {
   claim every other: StateId {
     held(after, other)
       == held(before, other) - Int(other == id) + before.states()[id].links_to(other)
-  }
-
-  automaton.replacing_a_state(before.states(), id, State.new())
-  prove every from in 0..before.states().size { before.states()[from].links_to(id) == 0 } by {
-    automaton.a_step_is_incoming(before.states(), from, id)
-  }
-
-  prove every from in before.states() {
-    every step in from.steps { step.target != id }
   }
 
   prove after.picture.is_reduced()
@@ -93,8 +76,6 @@ proof fn adding(before: Pager, after: Pager, id: StateId, added: State) {
   }
 
   stored.live_states_have_references(before)
-  targets_are_live(before, added)
-  automaton.replacing_a_state(before.states(), id, added)
   before.picture.stays_reduced(id, added)
 }
 
@@ -108,13 +89,6 @@ proof fn open_targets_are_live(draft: Draft, pager: Pager) {
   claim draft.has_live_targets(pager.states())
 
   targets_are_live(pager, draft.tip)
-  prove every i, parent in draft.parents { leads_to_live_states(pager.states(), parent) } by {
-    prove every id: StateId { parent.links_to(id) <= incoming(draft.parents, id) } by {
-      automaton.a_step_is_incoming(draft.parents, i, id)
-    }
-
-    targets_are_live(pager, parent)
-  }
 }
 
 proof fn all_endings_stay(a: [State], b: [State], from: State) {
@@ -175,10 +149,4 @@ proof fn splitting_a_step(states: [State], short: Draft, long: Draft, word: [u8]
 
   claim path_accepts(states, short.parents, short.labels, short.tip, word)
     == path_accepts(states, long.parents, long.labels, long.tip, word)
-
-  prove long.labels.is_prefix_of(word)
-    == (short.labels.is_prefix_of(word) and word.size > depth and word[depth] == label)
-  unfold path_accepts(states, long.parents, long.labels, long.tip, word) 2
-  unfold path_accepts(states, short.parents, short.labels, short.tip, word)
-  if word.size > depth { prove word[depth..][1..] == word[depth + 1..] }
 }

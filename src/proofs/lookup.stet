@@ -16,7 +16,6 @@ proof fn only_the_stand_in_splits(hash: u64, count: Size) {
 
   half = highest_bit(count)
   prove highest_bit(count + 1) == if count + 1 < 2 * half { half } else { 2 * half }
-  prove hash % (2 * half) == hash % (4 * half) or hash % (2 * half) == hash % (4 * half) - 2 * half
 }
 
 // The table isn't disturbed by storing or freeing a state that it doesn't list, or with an id of 0,
@@ -34,9 +33,7 @@ pub proof fn slot_changes(before: Pager, after: Pager, id: StateId) {
   claim is_sound(after)
     and layout.total(after.cells(), :root) == layout.total(before.cells(), :root)
 
-  heap.live_slots_have_links(before.cells(), before.heap)
   chains.table_stays(before.cells(), before.heap, after.cells(), after.heap, before.chains, id)
-  prove not before.chains.has(0)
 }
 
 pub proof fn total_changes(before: Pager, after: Pager, field: layout.Field) {
@@ -47,7 +44,6 @@ pub proof fn total_changes(before: Pager, after: Pager, field: layout.Field) {
   require field is :root | :word_count, layout.only_changes(before.cells(), after.cells(), field)
   claim is_sound(after)
 
-  heap.live_slots_have_links(before.cells(), before.heap)
   heap.slots_stay(before.cells(), before.heap, after.cells(), after.heap)
   chains.total_changes(before.cells(), before.heap, before.chains, after.cells(), field)
 }

@@ -68,11 +68,6 @@ proof fn ending_a_letter(pager: Pager, step: Step, spelled: [Char], begun: [u8],
     branch.target == step.target
   claim every word: Word {
     leads_to(pager, branch, word.letters) == takes(pager, step, spelled, begun, word.letters)
-  } by {
-    if word.letters.size > spelled.size
-        and bytes_of(branch.letter).is_prefix_of(bytes_of(word.letters[spelled.size])) {
-      letters.no_letter_starts_another(branch.letter, word.letters[spelled.size])
-    }
   }
 }
 
@@ -86,6 +81,23 @@ proof fn inside_a_letter(pager: Pager, step: Step, spelled: [Char], begun: [u8])
       begun + [step.label],
       word.letters,
     )
+  }
+}
+
+// The root's branches lead to every word, once.
+proof fn starting(pager: Pager, root: StateId, pending: [Branch]) {
+  require every word: Word {
+    owed(pager, pending, word.letters)
+      == Int(goes_on_from(pager, pager.states()[root], [], [], word.letters))
+  }
+
+  claim every text: Text {
+    owed(pager, pending, text.char_list())
+      == Int(not text.is_empty() and accepts(pager.states(), root, text.bytes))
+  } by {
+    word = Word { letters: text.char_list() }
+    letters.a_text_has_one_spelling(text, word.letters)
+    going_on(pager, root, [], word.letters)
   }
 }
 
@@ -118,6 +130,4 @@ proof fn going_on(pager: Pager, id: StateId, spelled: [Char], word: [Char]) {
     == (spelled.is_prefix_of(word)
       and word.size > spelled.size
       and accepts(pager.states(), id, spelling(word[spelled.size..])))
-
-  if word.size > spelled.size { letters.spelling_from(word, spelled.size) }
 }
