@@ -28,10 +28,24 @@ pub fn commit(journal: Path, file: io.File, take pager: Pager) {
   claim before io.File.resize(_, _) { io.File.sync never called }
   claim if succeeds { io.remove(journal, true) returned _ }
 
+  // Each changed page is written in its place before that.
+  claim before io.File.sync(_) {
+    any Pager.seal returned changed {
+      every number in changed { io.File.write_at(at: number * page_size) returned _ }
+    }
+  }
+
   changed = pager.seal()
   save(journal, file, pager, changed)
   file.resize(pager.page_count() * page_size)
-  for number in changed { file.write_at(number * page_size, pager.sealed_page(number)) }
+  for done, number in changed {
+    invariant every earlier in changed[..done] {
+      io.File.write_at(at: earlier * page_size) returned _
+    }
+
+    file.write_at(number * page_size, pager.sealed_page(number))
+  }
+
   file.sync()
   io.remove(journal)
 }
@@ -39,26 +53,51 @@ pub fn commit(journal: Path, file: io.File, take pager: Pager) {
 // Saves every page that the commit will overwrite or cut off.
 fn save(journal: Path, file: io.File, pager: Pager, changed: [Size]) {
   claim if succeeds { io.save_with(journal, true, _) returned _ }
+  claim if succeeds {
+    any pages_at_risk(_, _) returned numbers {
+      every number in numbers { entry_for(number: number) returned _ }
+    }
+  }
 
   var head = copy magic.bytes
   head.put_le32(u32(pager.saved_page_count))
   head.put_le32(u32(pager.page_count()))
   head.extend(pager.sealed_page(0)[usable_size..])
 
+  numbers = pages_at_risk(pager, changed)
+  io.save_with(journal, add => write_out(head, file, numbers, add))
+}
+
+fn write_out(head: [u8], file: io.File, numbers: [Size], add: fn([u8]) fails io.Error) {
+  claim if succeeds {
+    every number in numbers { entry_for(number: number) returned _ }
+  }
+
+  add(head)
+  var sum = crc.crc32c(0, head)
+  for done, number in numbers {
+    invariant every earlier in numbers[..done] { entry_for(number: earlier) returned _ }
+
+    entry = entry_for(file, number)
+    add(entry)
+    sum = crc.crc32c(sum, entry)
+  }
+
+  add(sum.le_bytes())
+}
+
+fn pages_at_risk(pager: Pager, changed: [Size]) -> List<Size> {
+  claim every number in 0..pager.saved_page_count {
+    result.has(number) == (changed.has(number) or number >= pager.page_count())
+  }
+
   var numbers = changed.filter(number => number < pager.saved_page_count)
   for number in pager.page_count()..pager.saved_page_count { numbers.push(number) }
+  numbers
+}
 
-  io.save_with(journal, add => {
-    add(head)
-    var sum = crc.crc32c(0, head)
-    for number in numbers {
-      entry = concat([u32(number).le_bytes(), read_page(file, number)])
-      add(entry)
-      sum = crc.crc32c(sum, entry)
-    }
-
-    add(sum.le_bytes())
-  })
+fn entry_for(file: io.File, number: Size) -> List<u8> {
+  concat([u32(number).le_bytes(), read_page(file, number)])
 }
 
 // Undoes the commit that left this journal. If it's stopped, it can be run again.
@@ -66,6 +105,10 @@ pub fn roll_back(journal: Path, file: io.File) {
   claim before io.remove(_, _) { io.File.sync returned _ }
   claim before io.File.write_at(_, _, _) { io.File.sync never called }
   claim before io.File.resize(_, _) { io.File.sync never called }
+
+  // The file isn't touched until the journal is known to be whole, this file's and safe.
+  claim before io.File.resize(_, _) { is_usable(journal) }
+  claim before io.File.write_at(_, _, _) { is_usable(journal) }
 
   bytes = io.read(journal)
   if not is_whole(bytes) { fail Damaged { problem: "its journal fails its checksum" } }
@@ -86,6 +129,10 @@ pub fn roll_back(journal: Path, file: io.File) {
 
   file.sync()
   io.remove(journal)
+}
+
+spec fn is_usable(journal: Path) -> Bool {
+  is_whole returned true and belongs_to returned true and io.sync_parent(journal) returned _
 }
 
 // A journal gets its name only once it's complete, so no crash leaves one that fails this.

@@ -78,3 +78,30 @@ test "a journal isn't used on a file that has been replaced" {
   expect recover() fails Damaged { problem: "its journal is from another graph file" }
   expect io.read("graph") == pages_filled_with(9, 5)
 }
+
+// Leaves a file of 300 pages rewritten with this many, and its journal still there.
+fn fail_to_rewrite(page_count: Size) {
+  io.save("graph", pages_filled_with(1, 300))
+  var pager = Pager.open(io.open("graph"))
+  pager.clear()
+  for _ in 0..page_count { pager.write(pager.add_page() * page_size, [2; usable_size]) }
+  Disk.syncs_before_failure = 3  // Saving a journal this large takes three.
+  expect commit("journal", io.open_to_write("graph"), pager) fails io.Error { path: "graph", .. }
+  Disk.syncs_before_failure = none
+}
+
+test "a large commit that failed is undone to the byte, whether it shrank the file or grew it" {
+  fail_to_rewrite(each(100, 600))
+  recover()
+  expect io.read("graph") == pages_filled_with(1, 300)
+}
+
+test "a recovery whose own sync fails can be run again" {
+  fail_to_rewrite(each(100, 600))
+  Disk.syncs_before_failure = 1  // This is for the journal's name.
+  expect recover() fails io.Error { path: "graph", .. }
+  Disk.syncs_before_failure = none
+  recover()
+  Disk.restart(each(0..3))
+  expect io.read("graph") == pages_filled_with(1, 300) and not io.exists("journal")
+}

@@ -138,6 +138,11 @@ pub fn Pager.open(
   image: Image = Image {},
 ) -> Pager {
   claim if succeeds and result.is_faithful { result.cells() == cells_of(image.bytes) }
+  claim if succeeds {
+    every number in 1..result.page_count() by sums.region_size {
+      Pager.load(number: number) returned _
+    }
+  }
 
   header = read_page(file, 0)
   has_sums = not is_first_format(header)
