@@ -138,11 +138,7 @@ pub fn Pager.open(
   image: Image = Image {},
 ) -> Pager {
   claim if succeeds and result.is_faithful { result.cells() == cells_of(image.bytes) }
-  claim if succeeds {
-    every number in 1..result.page_count() by sums.region_size {
-      Pager.load(number: number) returned _
-    }
-  }
+  claim if succeeds { Pager.check_header returned _ }
 
   header = read_page(file, 0)
   has_sums = not is_first_format(header)
@@ -177,9 +173,22 @@ pub fn Pager.open(
     picture: image.picture,
   }
 
-  // Every commit changes one of these, so they show whether the header itself is out of date.
-  for number in 1..count by sums.region_size { pager.load(number) }
+  pager.check_header()
   pager
+}
+
+// Every commit changes the first sum page of some region, so those show if the header is out of
+// date.
+fn Pager.check_header(edit self) {
+  spec region_count = (old @pages.size - 1).ceil_div(sums.region_size)
+  claim @has_same_pages(old self)
+  claim if succeeds {
+    every region in 0..region_count { Pager.load(number: 1 + region * sums.region_size) returned _ }
+  }
+
+  for region in 0..(@pages.size - 1).ceil_div(sums.region_size) {
+    @load(1 + region * sums.region_size)
+  }
 }
 
 pub fn Pager.page_count(self) -> Size { @pages.size }
