@@ -22,6 +22,11 @@ pub fn commit(journal: Path, file: io.File, take pager: Pager) {
   claim before io.File.write_at(_, _, _) { save(journal: journal) returned _ }
   claim before io.File.resize(_, _) { save(journal: journal) returned _ }
 
+  // And that journal is for the pages that have changed.
+  claim before save(_, _, _, saved) {
+    any Pager.seal returned changed { saved == changed }
+  }
+
   // The journal stays until all the writes are safe, and only then is the commit reported.
   claim before io.remove(_, _) { io.File.sync returned _ }
   claim before io.File.write_at(_, _, _) { io.File.sync never called }
@@ -54,8 +59,8 @@ pub fn commit(journal: Path, file: io.File, take pager: Pager) {
 fn save(journal: Path, file: io.File, pager: Pager, changed: [Size]) {
   claim if succeeds { io.save_with(journal, true, _) returned _ }
   claim if succeeds {
-    any pages_at_risk(_, _) returned numbers {
-      every number in numbers { entry_for(number: number) returned _ }
+    any pages_at_risk(_, asked) returned numbers {
+      asked == changed and every number in numbers { entry_for(number: number) returned _ }
     }
   }
 

@@ -23,7 +23,7 @@ pub fn create(folder: Path, take pager: Pager) {
 // Calls `f` on the committed pages, which no other command changes meanwhile.
 pub fn read<T: Owned, E>(folder: Path, f: fn(edit Pager) -> T fails E) -> T {
   // Even a reader takes the exclusive lock before it writes.
-  claim before open_to_write(_) { lock_list(folder, false) returned _ }
+  claim before open_to_write(_) { io.lock(shared: false) returned _ }
 
   var lock = lock_list(folder, shared: true)
   if io.exists(journal_path(folder)) or needs_upgrade(folder) {
@@ -45,8 +45,9 @@ pub fn update<T: Owned, E>(
   f: fn(edit Pager) -> T fails E,
   image: Image = Image {},
 ) -> T {
-  claim before open_to_write(_) { lock_list(folder, false) returned _ }
+  claim before open_to_write(_) { io.lock(shared: false) returned _ }
   claim before Pager.open(_, _, _) { recover(folder) returned _ }
+  claim if succeeds { journal.commit never failed }
 
   _lock = lock_list(folder, shared: false)
   recover(folder)
