@@ -3,6 +3,7 @@
 ## Open questions
 - **Are `CAFE`, `cafe` and `café` one answer?** The spec doesn't say. They are three words here, because folding them would let one edit change another word. Authors who want them to be one should fold their words before they add or test them.
 - **Which letters are there?** The spec doesn't say, so any Unicode character is a letter, a space or a digit too, apart from control characters.
+- **Should a command that only reads upgrade a list of the first format?** It does here, since rule 6 can't be kept for such a list until it has sum pages. The price is that a read-only copy of one can't be read, and that the first release can't read a list once it's upgraded.
 
 ## Rules that must always hold
 1. Adding or removing a word never adds or removes any other word.
