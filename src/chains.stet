@@ -313,8 +313,6 @@ pub proof fn adding_directory(before: [u32], was: Heap, chains: Chains, after: [
   claim is_growing(after, now, grown)
     and keeps_slots(before, was, after, now)
     and keeps_totals(before, after)
-
-  prove has_pages(after, now, grown.directories, grown.pages)
 }
 
 pub proof fn adding_buckets(before: [u32], was: Heap, chains: Chains, after: [u32], page: Int) {

@@ -138,9 +138,7 @@ fn Draft.close_tip(edit self, edit pager: Pager) {
   if close(edit pager, child) is some(id) { @tip.link(label, id) }
 
   proof if pager.is_faithful and is_valid {
-    open_targets_are_live(old self, old pager)
     open_targets_are_live(self, pager)
-    prove (old self).has_live_targets(pager.states())
     prove every word: Ending {
       @has_word(pager, word.labels) == (old self).has_word(old pager, word.labels)
     } by {

@@ -208,7 +208,6 @@ pub proof fn cutting(before: [u32], was: Heap, after: [u32], id: StateId, step_c
   end = id / cells_per_page * cells_per_page + usable_size / 4
   prove id >= cells_per_page and end <= after.size
   prove every cell in id..end { was.role(cell) is :unused and cell_at(after, cell) == 0 }
-  prove is_slot(after, now, id)
   prove every other: StateId { is_slot(after, now, other) } by {
     if other != id { slot_stays(before, was, after, now, other) }
   }

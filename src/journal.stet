@@ -80,9 +80,7 @@ fn write_out(head: [u8], file: io.File, numbers: [Size], add: fn([u8]) fails io.
 
   add(head)
   var sum = crc.crc32c(0, head)
-  for done, number in numbers {
-    invariant every earlier in numbers[..done] { entry_for(number: earlier) returned _ }
-
+  for number in numbers {
     entry = entry_for(file, number)
     add(entry)
     sum = crc.crc32c(sum, entry)

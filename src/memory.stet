@@ -44,8 +44,3 @@ pub spec fn overwritten(bytes: [u8], address: Int, part: [u8]) -> [u8] {
 
   bytes[..address] + part + bytes[address + part.size..]
 }
-
-pub proof fn cell_is_four_bytes(bytes: [u8], cell: Int) {
-  require 0 <= cell < bytes.size / 4
-  claim cells_of(bytes)[cell] == bytes.load_le32(4 * cell)
-}

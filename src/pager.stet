@@ -337,7 +337,6 @@ pub fn Pager.set64(edit self, address: Size, value: u64) {
   }
 
   @write(address, value.le_bytes())
-  proof memory.cell_is_four_bytes(@current, address / 4 + 1)
 }
 
 // Adds a page of zeros, and returns its number.
