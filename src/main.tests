@@ -51,6 +51,17 @@ test "an edit that has a bad word, or nothing to do, leaves the file alone" with
   })
 }
 
+test "a second --from is refused, and doesn't replace the first" with scenarios {
+  with_list("tap", () => {
+    write_file("first", "tip")
+    write_file("second", "tap")
+    command = each("add", "remove", "has")
+    result = run_command("answers {command} -f first {each("-f", "--from")} second")
+    expect result.exit_code == 2 and result.stdout == ""
+    expect run_command("answers list") == prints("tap\n")
+  })
+}
+
 test "only create makes a list, and never over another" with scenarios {
   with_list("tap", () => {
     expect run_command("typo add tap")
