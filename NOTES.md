@@ -19,6 +19,7 @@
 - A letter is one Unicode code point, so an accent that's written separately is a letter of its own.
 - Steps are bytes of UTF-8, so the states that `stats` counts include those inside a letter outside ASCII. An empty list has none.
 - Searches print words in order of their code points. A rack's words needn't use all its tiles.
+- A command takes one `--from`, and a second is refused.
 - In an input file, empty lines are skipped, and CR LF and a byte-order mark are allowed. One bad line refuses the whole command.
 - Adding a word that's there, or removing one that isn't, is no error and isn't counted. If `apply` names a word twice, the last line counts.
 - `list` exits with 0 even if the list is empty.

@@ -179,7 +179,7 @@ fn report(exit: Exit, message: Str) -> u8 {
 }
 
 fn main() -> u8 {
-  options = cli.read<Options>("wordgraph") catch e { return cli.report(e) }
+  options = cli.read<Options>("wordgraph", reject_repeats: true) catch e { return cli.report(e) }
   exit = run(options.list.path(), options.command) catch e {
     return match e {
       BadInput(bad) => report(:bad_input, bad.message)
