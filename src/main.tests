@@ -38,6 +38,23 @@ test "a file of words may have empty lines, CR LF and no last newline" with scen
   })
 }
 
+const mark = "\u{feff}"
+const marked = "a word can't start with a byte-order mark"
+
+test "a byte-order mark may start a file, and doesn't become part of a word" with scenarios {
+  with_list("", () => {
+    expect run_command("answers add -f -", input: "{mark}tap\n") == prints("added 1, removed 0\n")
+
+    // These come from joining such files, or from putting a sign before each of their lines.
+    expect run_command("answers {each("add", "remove", "has")} -f -", input: "tap\n{mark}top\n")
+      == refusal(2, "line 2: {marked}")
+    expect run_command("answers apply -", input: "{each("+", "-")}{mark}tap\n")
+      == refusal(2, "line 1: {marked}")
+    expect run_command("answers add {mark}tap") == refusal(2, marked)
+    expect run_command("answers list") == prints("tap\n")
+  })
+}
+
 test "an edit that has a bad word, or nothing to do, leaves the file alone" with scenarios {
   with_list("tap", () => {
     before = read_file_bytes("answers/graph")
