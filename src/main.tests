@@ -55,6 +55,38 @@ test "a byte-order mark may start a file, and doesn't become part of a word" wit
   })
 }
 
+// Letters that a reader of lines, or of a command line, might take for something else.
+table Odd  | text: Str {
+  plain    | "a"
+  mark     | "\u{feff}"
+  swapped  | "\u{fffe}"
+  space    | " "
+  no_break | "\u{a0}"
+  line_end | "\u{2028}"
+  cr       | "\r"
+  plus     | "+"
+  minus    | "-"
+  hash     | "#"
+}
+
+type OddWord = List<Odd> where 1 <= it.size <= 3
+
+test "a word that was added is the same word when it's printed and read back" (letters: OddWord)
+    with scenarios {
+  with_list("", () => {
+    word = letters.map(letter => letter.text).join("")
+    if run_command("answers add -- '{word}'").exit_code == 2 {
+      expect word.starts_with(mark) or word.contains("\r")
+      return
+    }
+
+    listed = run_command("answers list").stdout
+    expect listed == "{word}\n"
+    expect run_command("answers has -f -", input: listed) == prints("yes {word}\n")
+    expect run_command("answers apply -", input: "-{listed}") == prints("added 0, removed 1\n")
+  })
+}
+
 test "an edit that has a bad word, or nothing to do, leaves the file alone" with scenarios {
   with_list("tap", () => {
     before = read_file_bytes("answers/graph")
