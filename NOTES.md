@@ -20,7 +20,8 @@
 - Steps are bytes of UTF-8, so the states that `stats` counts include those inside a letter outside ASCII. An empty list has none.
 - Searches print words in order of their code points. A rack's words needn't use all its tiles.
 - A command takes one `--from`, and a second is refused.
-- In an input file, empty lines are skipped, and CR LF and a byte-order mark are allowed. One bad line refuses the whole command.
+- In an input file, empty lines are skipped, and CR LF is allowed, as is a byte-order mark at the very start. One bad line refuses the whole command.
+- A word that starts with a byte-order mark (U+FEFF) can't be added, or be on a line of a file. If an older list has one, remove it by giving it as an argument, since a mark that starts piped input is dropped.
 - Adding a word that's there, or removing one that isn't, is no error and isn't counted. If `apply` names a word twice, the last line counts.
 - `list` exits with 0 even if the list is empty.
 - An edit that exits with 3 may have been committed, as when only its report was lost. Running it again is safe.

@@ -49,8 +49,9 @@ table Exit    | code: u8 {
 }
 
 // Bytes that aren't UTF-8 arrive escaped as other letters, so this goes back to what was typed.
-fn parse_argument(argument: Str) -> Text {
-  words.parse(system.raw_name_bytes(argument)) catch problem {
+// An older list may have a word that starts with a byte-order mark, so an argument can name one.
+fn parse_argument(argument: Str, is_adding: Bool = false) -> Text {
+  words.parse(system.raw_name_bytes(argument), allows_mark: not is_adding) catch problem {
     fail BadInput { message: problem.message }
   }
 }
@@ -72,15 +73,15 @@ fn each_line(file: cli.FileOrDash, f: fn([u8]) fails words.Problem) {
 }
 
 // All the input is read before the list is locked, so it can be piped from a search of that list.
-fn Given.each_word(self, f: fn(take Text)) {
+fn Given.each_word(self, is_adding: Bool, f: fn(take Text)) {
   if @words.is_empty() and @from is none { fail BadInput { message: "give a WORD or --from FILE" } }
-  for word in @words { f(parse_argument(word)) }
+  for word in @words { f(parse_argument(word, is_adding)) }
   if @from is some(file) { each_line(file, line => f(words.parse(line))) }
 }
 
 fn Given.batch(self, is_wanted: Bool) -> Batch {
   var changes = List<Change>()
-  @each_word(word => changes.push(Change { word, is_wanted }))
+  @each_word(is_adding: is_wanted, word => changes.push(Change { word, is_wanted }))
   Batch.of(changes)
 }
 
@@ -121,7 +122,7 @@ fn edit_graph(edit pager: Pager, batch: Batch) -> Tally {
 
 fn test_words(list: Path, given: Given) -> Exit {
   var asked = List<Text>()
-  given.each_word(word => asked.push(word))
+  given.each_word(is_adding: false, word => asked.push(word))
   answers = store.read(list, (edit pager) => asked.map(word => graph.has(edit pager, word)))
   io.with_stdout(
     print => for i, word in asked {

@@ -5,15 +5,18 @@ pub table Problem | message: Str {
   empty           | "a word can't be empty"
   not_utf8        | "a word has to be UTF-8"
   control         | "a word can't have a control character, such as a tab"
+  marked          | "a word can't start with a byte-order mark"
   no_sign         | "a change starts with + or -"
 }
 
 // A word is kept exactly as it's given. Without control characters it prints as one line.
-pub fn parse(bytes: [u8]) -> Text {
+// A file's reader would drop a byte-order mark from its start, and so take it for another word.
+pub fn parse(bytes: [u8], allows_mark: Bool = false) -> Text {
   claim if succeeds { result.bytes == bytes and not bytes.is_empty() }
 
   word = bytes.utf8() else fail Problem.not_utf8
   if word.is_empty() { fail Problem.empty }
+  if word.starts_with("\u{feff}") and not allows_mark { fail Problem.marked }
   for letter in word.chars {
     if Int(letter) is 0..=0x1f | 0x7f..=0x9f { fail Problem.control }
   }
