@@ -75,6 +75,18 @@ def edit_and_search():
     return words
 
 
+def edit_from_a_search(words):
+    """Edits the list while a search's output is half read, as `list | xargs ... remove` does."""
+    with subprocess.Popen([PROGRAM, "list", "list"], stdout=subprocess.PIPE, encoding="utf-8") as search:
+        first = search.stdout.readline().rstrip("\n")
+        subprocess.run([PROGRAM, "list", "remove", first], stdout=subprocess.DEVNULL, check=True, timeout=30)
+        assert [first] + search.stdout.read().splitlines() == sorted(words)
+    assert search.returncode == 0
+    words = words - {first}
+    expect_words(words)
+    return words
+
+
 def kill_during_commits(words):
     for delay in [0, 0.001, 0.002, 0.005, 0.02]:
         added = random_words(20_000)
@@ -135,4 +147,4 @@ def edit_a_long_word(words):
 
 
 run("create")
-edit_a_long_word(kill_during_commits(put_back_old_pages(edit_and_search())))
+edit_a_long_word(kill_during_commits(put_back_old_pages(edit_from_a_search(edit_and_search()))))
