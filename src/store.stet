@@ -22,6 +22,10 @@ pub fn create(folder: Path, take pager: Pager) {
 
 // Calls `f` on the committed pages, which no other command changes meanwhile.
 pub fn read<T: Owned, E>(folder: Path, f: fn(edit Pager) -> T fails E) -> T {
+  // Whoever is at the other end of a pipe may be waiting for this list.
+  claim never uses Stdin
+  claim never uses Stdout
+
   // Even a reader takes the exclusive lock before it writes.
   claim before open_to_write(_) { io.lock(shared: false) returned _ }
 
@@ -45,6 +49,8 @@ pub fn update<T: Owned, E>(
   f: fn(edit Pager) -> T fails E,
   image: Image = Image {},
 ) -> T {
+  claim never uses Stdin
+  claim never uses Stdout
   claim before open_to_write(_) { io.lock(shared: false) returned _ }
   claim before Pager.open(_, _, _) { recover(folder) returned _ }
   claim if succeeds { journal.commit never failed }
