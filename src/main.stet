@@ -133,17 +133,16 @@ fn test_words(list: Path, given: Given) -> Exit {
   if answers.has(false) { :not_found } else { :done }
 }
 
+// The words are printed once the list is unlocked, so they can be piped to an edit of that list.
 fn print_words<F: Filter + Copy>(list: Path, filter: F) -> Exit {
-  var is_found = false
-  store.read(list, (edit pager) => io.with_stdout(print => {
-    search.each_word(edit pager, filter, word => {
-      is_found = true
-      print(word)
-      print("\n")
-    })
+  var lines = ""
+  store.read(list, (edit pager) => search.each_word(edit pager, filter, word => {
+    lines.add(word)
+    lines.push('\n')
   }))
 
-  if is_found { :done } else { :not_found }
+  io.with_stdout(print => print(lines))
+  if lines.is_empty() { :not_found } else { :done }
 }
 
 fn describe(edit pager: Pager) -> Text {

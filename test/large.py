@@ -131,8 +131,7 @@ def put_back_old_pages(words):
             # A command that doesn't need the page may succeed, but only with the right words.
             for _ in ["as it is", "after packing"]:
                 done = subprocess.run([PROGRAM, "mixed", "list"], capture_output=True)
-                assert listing.startswith(done.stdout)
-                assert done.returncode == (0 if done.stdout == listing else 4)
+                assert (done.returncode, done.stdout) in [(0, listing), (4, b"")]
                 subprocess.run([PROGRAM, "mixed", "compact"], capture_output=True)
     return words
 
