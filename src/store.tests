@@ -33,3 +33,13 @@ fn wait_among(readers: [(Duration, Duration)]) -> Duration {
 test "readers that keep overlapping don't keep an edit out" {
   expect wait_among([(0s, 2s), (1s, 2s)]) < 3s
 }
+
+// When a reader starts and how long it takes, in tenths of a second.
+type Tenths = Int where 1 <= it <= 30
+type Readers = List<(Tenths, Tenths)> where it.size <= 5
+
+test "an edit waits only for the reads that have begun" (readers: Readers) {
+  timings = readers.map(((start, length)) => (100ms * start, 100ms * length))
+  longest = timings.map(((_, length)) => length).max() else 0s
+  expect wait_among(timings) <= longest + 100ms  // A waiter tries again every 64 ms at most.
+}
