@@ -27,7 +27,8 @@ pub fn read<T: Owned, E>(folder: Path, f: fn(edit Pager) -> T fails E) -> T {
   claim never uses Stdout
 
   // Even a reader takes the exclusive lock before it writes.
-  claim before open_to_write(_) { io.lock(shared: false) returned _ }
+  claim before journal.roll_back(_, _) { io.lock(shared: false) returned _ }
+  claim before journal.commit(_, _, _) { io.lock(shared: false) returned _ }
 
   var lock = lock_list(folder, shared: true)
   if io.exists(journal_path(folder)) or needs_upgrade(folder) {
@@ -51,7 +52,8 @@ pub fn update<T: Owned, E>(
 ) -> T {
   claim never uses Stdin
   claim never uses Stdout
-  claim before open_to_write(_) { io.lock(shared: false) returned _ }
+  claim before journal.roll_back(_, _) { io.lock(shared: false) returned _ }
+  claim before journal.commit(_, _, _) { io.lock(shared: false) returned _ }
   claim before Pager.open(_, _, _) { recover(folder) returned _ }
   claim if succeeds { journal.commit never failed }
 
@@ -76,6 +78,11 @@ pub fn update<T: Owned, E>(
 // one.
 fn lock_list(folder: Path, shared: Bool) -> io.Lock {
   if not io.exists(graph_path(folder)) { fail NoList {} }
+
+  // Readers that overlap would keep the folder from an edit for good. So a command locks the graph
+  // file while it waits, and an edit that's waiting holds new readers back there.
+  gate = if shared { io.open(graph_path(folder)) } else { open_to_write(folder) }
+  gate.lock(shared: shared)
   io.lock("{folder}/", shared: shared)
 }
 
