@@ -305,6 +305,30 @@ test "two commands at once upgrade a list once" with scenarios {
   with_first_format(() => check_concurrent("answers list", "answers add tip", reads: readers))
 }
 
+// An earlier build wrote these, as it added "tip" to "café", "tap" and "top".
+const second_format: [u8] = embed "golden/second_format.graph"
+const first_journal: [u8] = embed "golden/first_format.journal"
+
+test "a list that an earlier build wrote is read as it is, and can be edited" with scenarios {
+  with_list("", () => {
+    write_file("answers/graph", second_format)
+    expect run_command("answers list") == prints("café\ntap\ntip\ntop\n")
+    expect run_command("answers check") == prints("ok\n")
+    expect graph_file() == second_format
+    expect run_command("answers add taps") == prints("added 1, removed 0\n")
+    expect run_command("answers check") == prints("ok\n")
+  })
+}
+
+test "a commit that an earlier build didn't finish is undone" with scenarios {
+  with_list("", () => {
+    write_file("answers/graph", second_format)
+    write_file("answers/journal", first_journal)
+    expect run_command("answers list") == prints("café\ntap\ntop\n")
+    expect run_command("answers check") == prints("ok\n")
+  })
+}
+
 table Concurrent | arguments: Str {
   add            | "answers add taps"
   remove         | "answers remove top taps"
