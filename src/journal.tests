@@ -72,6 +72,19 @@ test "a damaged journal isn't used" {
   expect recover() fails Damaged { problem: "its journal fails its checksum" }
 }
 
+// Returns the journal with this entry's page taken from another file.
+fn with_other_page(journal: [u8], entry: Size, other: [u8]) -> List<u8> {
+  at = head_size + entry * entry_size
+  start = Int(journal.load_le32(at)) * page_size
+  concat([journal[..at + 4], other[start..start + page_size], journal[at + entry_size..]])
+}
+
+test "a journal with a whole page from another commit isn't used" {
+  fail_to_commit()
+  io.save("journal", with_other_page(io.read("journal"), 2, pages_filled_with(9, 3)))
+  expect recover() fails Damaged { problem: "its journal fails its checksum" }
+}
+
 test "a journal isn't used on a file that has been replaced" {
   fail_to_commit()
   io.save("graph", pages_filled_with(9, 5))
