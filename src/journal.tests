@@ -32,12 +32,12 @@ fn first_bytes() -> List<u8> {
 }
 
 // Leaves the file changed and its journal still there.
-fn fail_to_commit() {
-  io.save("graph", pages_filled_with(1, 3))
+fn fail_to_commit(value: u8 = 1) {
+  io.save("graph", pages_filled_with(value, 3))
   Disk.syncs_before_failure = 2  // These are for the journal's bytes and its name.
   expect change_file() fails io.Error { path: "graph", .. }
   Disk.syncs_before_failure = none
-  expect io.exists("journal") and first_bytes() == [1, 2, 1, 2]
+  expect io.exists("journal") and first_bytes() == [value, 2, value, 2]
 }
 
 test "a commit survives a power cut" {
@@ -83,6 +83,31 @@ test "a journal with a whole page from another commit isn't used" {
   fail_to_commit()
   io.save("journal", with_other_page(io.read("journal"), 2, pages_filled_with(9, 3)))
   expect recover() fails Damaged { problem: "its journal fails its checksum" }
+}
+
+// A place in the journal: where an entry or a disk block starts, or any other byte.
+type Cut = entry(u8) | block(u8) | byte(u16)
+
+fn Cut.position(self, size: Size) -> Int {
+  match self {
+    :entry(n) => head_size + Int(n) % (size / entry_size + 1) * entry_size
+    :block(n) => Int(n) % (size / page_size + 1) * page_size
+    :byte(n) => Int(n) % (size + 1)
+  }
+}
+
+test "a mix of two commits' journals is refused, and the file is left alone" (a: Cut, b: Cut) {
+  fail_to_commit(value: 9)
+  other = io.read("journal")
+  fail_to_commit()
+  (own, before) = (io.read("journal"), io.read("graph"))
+
+  cuts = [a, b].map(cut => cut.position(own.size)).sorted()
+  mixed = concat([own[..cuts[0]], other[cuts[0]..cuts[1]], own[cuts[1]..]])
+  if mixed == own or mixed == other { return }
+  io.save("journal", mixed)
+  expect recover() fails Damaged { problem: "its journal fails its checksum" }
+  expect io.read("graph") == before
 }
 
 test "a journal isn't used on a file that has been replaced" {
