@@ -27,7 +27,7 @@
 - An edit that exits with 3 may have been committed, as when only its report was lost. Running it again is safe.
 - Freed space is used again. An edit that leaves over a quarter of the file free also packs it, and needs disk room for a copy of the file meanwhile.
 - An edit waits for commands that are reading the list, but not for their output to be taken. So a search finds all its words before it prints any. A reader that comes later waits for the edit.
-- The file `journal` in a list's folder is part of the list, so copy the whole folder and never delete that file. A journal that's damaged, or is from another graph file, is refused.
+- The file `journal` in a list's folder is part of the list, so copy the whole folder and never delete that file. A journal that's damaged, or is from another graph file, is refused. A journal that an older build left is still used, but an older build refuses this one's.
 - An edit needs permission to write, even if it changes nothing. So does recovery, even in a command that only reads.
 - A page from another commit than the rest of the file is damage. A command reports damage only in the pages that it needs, and `check` needs them all. A whole file that's put back, as from a backup, is the list that it was then.
 - A list in the first format, which has no sum pages, is checked in full and packed by the first command that opens it. That needs permission to write, and is a commit of its own. If the check fails, the list is reported as damaged and left alone.

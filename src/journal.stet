@@ -9,7 +9,11 @@ import ./pager { Damaged, Pager, is_intact, page_size, read_page, usable_size }
 // A journal is a head, then a page number and that page's old bytes for each entry, starting with
 // the header's, and then a checksum of all that. The head has the magic, the file's page count
 // before the commit and after it, and the new header's checksum.
-const magic = "WRDGJNL1"
+//
+// That checksum can't be the pages' own kind, CRC-32C, which is the same for every page that ends
+// with its own. The first format's was, and a crash may have left such a journal.
+const magic = "WRDGJNL2"
+const first_format_magic = "WRDGJNL1"
 const old_count_at = 8
 const new_count_at = 12
 const new_header_sum_at = 16
@@ -79,11 +83,11 @@ fn write_out(head: [u8], file: io.File, numbers: [Size], add: fn([u8]) fails io.
   }
 
   add(head)
-  var sum = crc.crc32c(0, head)
+  var sum = crc.crc32(0, head)
   for number in numbers {
     entry = entry_for(file, number)
     add(entry)
-    sum = crc.crc32c(sum, entry)
+    sum = crc.crc32(sum, entry)
   }
 
   add(sum.le_bytes())
@@ -141,10 +145,10 @@ spec fn is_usable(journal: Path) -> Bool {
 // A journal gets its name only once it's complete, so no crash leaves one that fails this.
 fn is_whole(bytes: [u8]) -> Bool {
   end = bytes.size - 4
-  end >= head_size + entry_size
-    and (end - head_size) % entry_size == 0
-    and bytes.starts_with(magic)
-    and bytes.load_le32(end) == crc.crc32c(0, bytes[..end])
+  if end < head_size + entry_size or (end - head_size) % entry_size != 0 { return false }
+  sum = bytes.load_le32(end)
+  if bytes.starts_with(first_format_magic) { return sum == crc.crc32c(0, bytes[..end]) }
+  bytes.starts_with(magic) and sum == crc.crc32(0, bytes[..end])
 }
 
 // A stopped commit leaves the old header, the new one or a torn one. Any other means that someone

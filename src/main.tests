@@ -305,9 +305,10 @@ test "two commands at once upgrade a list once" with scenarios {
   with_first_format(() => check_concurrent("answers list", "answers add tip", reads: readers))
 }
 
-// An earlier build wrote these, as it added "tip" to "café", "tap" and "top".
+// Earlier builds wrote these, as they added "tip" to "café", "tap" and "top".
 const second_format: [u8] = embed "golden/second_format.graph"
 const first_journal: [u8] = embed "golden/first_format.journal"
+const second_journal: [u8] = embed "golden/second_format.journal"
 
 test "a list that an earlier build wrote is read as it is, and can be edited" with scenarios {
   with_list("", () => {
@@ -323,7 +324,7 @@ test "a list that an earlier build wrote is read as it is, and can be edited" wi
 test "a commit that an earlier build didn't finish is undone" with scenarios {
   with_list("", () => {
     write_file("answers/graph", second_format)
-    write_file("answers/journal", first_journal)
+    write_file("answers/journal", each(first_journal, second_journal))
     expect run_command("answers list") == prints("café\ntap\ntop\n")
     expect run_command("answers check") == prints("ok\n")
   })
