@@ -113,6 +113,7 @@ spec fn is_right_edit(before: Pager, after: Pager, batch: Batch) -> Bool {
 
 fn edit_graph(edit pager: Pager, batch: Batch) -> Tally {
   claim if succeeds and graph.goes_on(old pager, pager) { is_right_edit(old pager, pager, batch) }
+  claim if succeeds { graph.apply returned result }
 
   tally = graph.apply(edit pager, batch)
   if compaction.is_due(edit pager) { compaction.compact(edit pager) }

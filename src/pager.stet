@@ -195,7 +195,13 @@ pub fn Pager.page_count(self) -> Size { @pages.size }
 
 pub fn Pager.is_sum_page(self, number: Size) -> Bool { @has_sums and sums.is_sum_page(number) }
 
-pub fn Pager.is_changed(self) -> Bool { @pages.any(page => page.is_changed) }
+pub fn Pager.is_changed(self) -> Bool {
+  claim if @is_faithful and not result {
+    every number in 0..@pages.size { page_of(@current, number) == page_of(@saved, number) }
+  }
+
+  @pages.any(page => page.is_changed)
+}
 
 fn Pager.load(edit self, number: Size) {
   claim @has_same_pages(old self)
@@ -343,6 +349,7 @@ pub fn Pager.set64(edit self, address: Size, value: u64) {
 pub fn Pager.add_page(edit self) -> Size {
   spec before = (old self).cells()
   claim @follows(old self)
+  claim fails == (old @pages.size * page_size >= 16 << 30)  // Only a file of 16 GiB is full.
   claim if succeeds { not sums.is_sum_page(result) and result < max_pages }
   claim if succeeds {
     before.size <= result * cells_per_page

@@ -57,6 +57,12 @@ pub fn update<T: Owned, E>(
   claim before Pager.open(_, _, _) { recover(folder) returned _ }
   claim if succeeds { journal.commit never failed }
 
+  // The commit is skipped only if there's nothing to write.
+  claim if succeeds {
+    Pager.is_changed returned _
+      and after Pager.is_changed(_) returned true { journal.commit returned _ }
+  }
+
   _lock = lock_list(folder, shared: false)
   recover(folder)
   upgrade(folder)
