@@ -77,6 +77,25 @@ test "a state that the lookup table lacks is found" {
   expect problem(edit pager) == "the lookup table lacks state {id}"
 }
 
+test "a stray state in the lookup table is found" {
+  var pager = sample(), stray = State.new()
+
+  // This label puts it in a chain of its own. In the others' it would make that too long to be
+  // real.
+  stray.link('a', after(edit pager, "ax"))
+  id = slots.allocate(edit pager, stray.encode())
+  lookup.insert(edit pager, id, stray.encode())
+  layout.adjust(edit pager, :state_count, -1)
+  expect problem(edit pager) == "the lookup table has states that aren't live"
+}
+
+test "a free slot that has references is found" {
+  var pager = sample()
+  id = pager.get32(layout.free_list_link(1))
+  pager.set32(slots.address(id), 1)
+  expect problem(edit pager) == "state {id} has the wrong reference count"
+}
+
 test "a live state on a free list is found" {
   var pager = sample()
   id = after(edit pager, "a")

@@ -72,6 +72,12 @@ test "a damaged journal isn't used" {
   expect recover() fails Damaged { problem: "its journal fails its checksum" }
 }
 
+test "a journal that's cut short isn't used" {
+  fail_to_commit()
+  io.save("journal", io.read("journal")[..each(0, head_size, 5000, head_size + entry_size + 4)])
+  expect recover() fails Damaged { problem: "its journal fails its checksum" }
+}
+
 // Returns the journal with this entry's page taken from another file.
 fn with_other_page(journal: [u8], entry: Size, other: [u8]) -> List<u8> {
   at = head_size + entry * entry_size
@@ -112,9 +118,10 @@ test "a mix of two commits' journals is refused, and the file is left alone" (a:
 
 test "a journal isn't used on a file that has been replaced" {
   fail_to_commit()
-  io.save("graph", pages_filled_with(9, 5))
+  other = pages_filled_with(9, each(3, 4, 5))  // The commit went from three pages to four.
+  io.save("graph", other)
   expect recover() fails Damaged { problem: "its journal is from another graph file" }
-  expect io.read("graph") == pages_filled_with(9, 5)
+  expect io.read("graph") == other
 }
 
 // Leaves a file of 300 pages rewritten with this many, and its journal still there.

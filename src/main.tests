@@ -25,6 +25,7 @@ test "words are added, removed and tested" with scenarios {
     expect run_command("answers add taps tap 'red herring'") == prints("added 2, removed 0\n")
     expect run_command("answers remove top tip") == prints("added 0, removed 1\n")
     expect run_command("answers has taps 'red herring'") == prints("yes taps\nyes red herring\n")
+    expect run_command("answers has tap top tap").exit_code == 1
     expect run_command("answers has top tap ta TAP")
       == CommandResult { exit_code: 1, stdout: "no top\nyes tap\nno ta\nno TAP\n" }
   })
@@ -129,6 +130,14 @@ test "only create makes a list, and never over another" with scenarios {
       == refusal(3, "there's no list there, and only `create` makes one")
     expect run_command("answers create") == refusal(3, `"answers/graph": it already exists`)
     expect run_command("answers has tap") == prints("yes tap\n")
+  })
+}
+
+test "a new list isn't made beside another's journal" with scenarios {
+  with_list("", () => {
+    write_file("other/journal", first_journal)
+    expect run_command("other create") == refusal(3, `"other/journal": it already exists`)
+    expect read_file_bytes("other/graph") is none
   })
 }
 

@@ -90,3 +90,9 @@ test "an address outside the pages is reported" {
   expect pager.get32(7 * page_size) fails Damaged { .. }
   expect pager.get32(usable_size - 3) fails Damaged { .. }
 }
+
+test "each commit gives the header other bytes, even if it changes nothing else" {
+  once = change_page(sample(), 4)
+  twice = change_page(once, 4)
+  expect twice[..page_size] != once[..page_size] and twice[page_size..] == once[page_size..]
+}

@@ -1,8 +1,31 @@
+import file_details
 import system { FakeDisk }
 import tasks
 import ./graph
 
 with Fs, Disk, FileInfo, FileControl = FakeDisk.new()
+
+fn make_read_only() {
+  file_details.chmod("answers/graph", 0o444)
+  file_details.chmod("answers", 0o555)
+}
+
+test "a read-only list can be read, and not edited" {
+  create("answers", graph.new())
+  make_read_only()
+  expect not read("answers", (edit pager) => graph.has(edit pager, "tap"))
+  expect update("answers", (edit _) => {}) fails io.Error { reason: :denied, .. }
+}
+
+const first_format: [u8] = embed "golden/first_format.graph"
+
+test "a read-only list of the first format is refused, and left alone" {
+  io.make_folders("answers")
+  io.save("answers/graph", first_format)
+  make_read_only()
+  expect read("answers", (edit _) => {}) fails io.Error { reason: :denied, .. }
+  expect io.read("answers/graph") == first_format
+}
 
 // Reads the list again and again for a minute, taking this long each time.
 fn keep_reading(first_after: Duration, each_takes: Duration) {

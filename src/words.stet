@@ -39,3 +39,14 @@ expect parse("") fails Problem.empty
 expect parse([0xc3]) fails Problem.not_utf8
 expect parse("a\nb") fails Problem.control
 expect parse([0xc2, 0x85]) fails Problem.control
+
+test "only control characters are refused inside a word" {
+  for code in 0..0x3000 {
+    letter = Char.of(u32(code)) else panic("these are all characters")
+    if code < 32 or 127 <= code < 160 {
+      expect parse("a{letter}") fails Problem.control
+    } else {
+      expect parse("a{letter}") == "a{letter}"
+    }
+  }
+}
