@@ -356,7 +356,14 @@ test "two commands at once act as if one ran after the other" (
 test "five authors who edit at once lose nothing" with scenarios {
   with_list("tap", () => {
     results = simulate(only: [], () => tasks.map_index(5, i => run_command("answers add tap{i}")))
-    expect results.all(result => result == prints("added 1, removed 0\n"))
+    for result in results {
+      expect result.exit_code == 0 and result.stdout == "added 1, removed 0\n"
+
+      // A simulation may pause the others for seconds, and a command says so once it has waited
+      // ten.
+      expect result.stderr.lines().all(line => line.starts_with("waiting for the lock on answers/"))
+    }
+
     expect run_command("answers list") == prints("tap\ntap0\ntap1\ntap2\ntap3\ntap4\n")
     expect run_command("answers check") == prints("ok\n")
   })
