@@ -4,6 +4,7 @@
 - **Are `CAFE`, `cafe` and `café` one answer?** The spec doesn't say. They are three words here, because folding them would let one edit change another word. Authors who want them to be one should fold their words before they add or test them.
 - **Which letters are there?** The spec doesn't say, so any Unicode character is a letter, a space or a digit too, apart from control characters.
 - **Should a command that only reads upgrade a list of the first format?** It does here, since rule 6 can't be kept for such a list until it has sum pages. The price is that a read-only copy of one can't be read, and that the first release can't read a list once it's upgraded.
+- **Should the journal be as private as the graph file?** It has pages of the list, and gets a new file's usual permissions. So to keep answers secret, or to share a list between accounts, set the permissions of the folder, and not only of the graph file.
 
 ## Rules that must always hold
 1. Adding or removing a word never adds or removes any other word.
@@ -26,7 +27,7 @@
 - `list` exits with 0 even if the list is empty.
 - An edit that exits with 3 may have been committed, as when only its report was lost. Running it again is safe.
 - Freed space is used again. An edit that leaves over a quarter of the file free also packs it, and needs disk room for a copy of the file meanwhile.
-- An edit waits for commands that are reading the list, but not for their output to be taken. So a search finds all its words before it prints any. A reader that comes later waits for the edit.
+- An edit waits for commands that are reading the list, but not for their output to be taken. So a search finds all its words before it prints any. A reader that comes later waits for the edit. A command that has waited 10 s says so on standard error, and goes on waiting.
 - The file `journal` in a list's folder is part of the list, so copy the whole folder and never delete that file. A journal that's damaged, or is from another graph file, is refused. A journal that an older build left is still used, but an older build refuses this one's.
 - An edit needs permission to write, even if it changes nothing. So does recovery, even in a command that only reads.
 - A page from another commit than the rest of the file is damage. A command reports damage only in the pages that it needs, and `check` needs them all. A whole file that's put back, as from a backup, is the list that it was then.
