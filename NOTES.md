@@ -1,10 +1,7 @@
 # Notes
 
 ## Open questions
-- **Are `CAFE`, `cafe` and `café` one answer?** The spec doesn't say. They are three words here, because folding them would let one edit change another word. Authors who want them to be one should fold their words before they add or test them.
-- **Which letters are there?** The spec doesn't say, so any Unicode character is a letter, a space or a digit too, apart from control characters.
-- **Should a command that only reads upgrade a list of the first format?** It does here, since rule 6 can't be kept for such a list until it has sum pages. The price is that a read-only copy of one can't be read, and that the first release can't read a list once it's upgraded.
-- **Should the journal be as private as the graph file?** It has pages of the list, and gets a new file's usual permissions. So to keep answers secret, or to share a list between accounts, set the permissions of the folder, and not only of the graph file.
+None.
 
 ## Rules that must always hold
 1. Adding or removing a word never adds or removes any other word.
@@ -13,13 +10,22 @@
 4. An edit happens completely or not at all, whenever the program or the power stops, and an edit that was reported as done is never lost.
 5. A search lists every word that fits, once, and no other.
 6. A damaged file is reported, and never read as a different list.
+7. A loose test or search finds every stored word whose key fits, once, and no other, however that word is cased, spaced or punctuated.
+8. Two words share a line of `clashes` exactly when they have the same key and it isn't empty.
 
 ## Other rules
-- A word is kept byte for byte, even with spaces at its ends. It can't be empty, and has no longest length. One that starts with `-` goes after `--`.
-- A pattern or a rack has to pass the same checks as a word. In both, `?` is always a blank, and a `?` in a word needs one.
-- A letter is one Unicode code point, so an accent that's written separately is a letter of its own.
+- A word is kept byte for byte, even with spaces at its ends, so `CAFE`, `cafe` and `café` are three words, and edits refuse `--loose`. It can't be empty, and has no longest length. One that starts with `-` goes after `--`.
+- A pattern or a rack has to pass the same checks as a word. In both, `?` is a blank. Without `--loose`, a `?` in a word needs one, and `*` and brackets are plain letters.
+- A letter is any one Unicode code point but a control character, so an accent that's written separately is a letter of its own.
 - Steps are bytes of UTF-8, so the states that `stats` counts include those inside a letter outside ASCII. An empty list has none.
-- Searches print words in order of their code points. A rack's words needn't use all its tiles.
+- Searches print words in order of their code points. A rack's words needn't use all its tiles, but with `--all` they do, blanks included.
+- A text's *key* is made letter by letter. A to Z become a to z. ÀÁÂÃÄÅ, Ç, ÈÉÊË, ÌÍÎÏ, Ñ, ÒÓÔÕÖØ, ÙÚÛÜ and ÝŸ, and their small forms, become a, c, e, i, n, o, u and y. Any ASCII character but a letter or a digit is dropped, as are ¡, ¿, U+00A0, U+0300 to U+036F and U+2010 to U+2027. Anything else stays as it is.
+- `has --loose` prints `no GUESS`, or `yes GUESS` and then a tab and the word for each stored word with the guess's key, in order of code points. The guess is printed as given.
+- `fill --loose` fits a pattern to the whole key. `?` is one letter, `*` is any run, even an empty one, `[abc]` is one of those letters and `[^abc]` is any other. The remaining characters, in brackets too, are treated as for a key. `rack --loose` spells keys, and treats its tiles so too, apart from `?`.
+- These are bad input: a loose pattern or rack with nothing left after dropping, an empty set (`[]` or `[^]`), a `[` or a `]` with no partner, and a set with a character that a key drops. That includes `-`, `?`, `*`, a separate accent, and a `^` that isn't first.
+- `clashes` prints a line for each key that several words share, with those words in order of code points and tabs between them. Lines are in order of their first words. It exits with 1 if there are none.
+- A word whose key is empty clashes with nothing, and no loose `fill` or `rack` finds it, not even `*`. A guess whose key is empty matches only the word that's exactly that guess.
+- On three million words, one guess or a pattern such as `red?erring` is answered at once, without reading the whole list. Ten thousand guesses take a few seconds at most, and twenty stars no longer than a few runs of `list`.
 - A command takes one `--from`, and a second is refused.
 - In an input file, empty lines are skipped, and CR LF is allowed, as is a byte-order mark at the very start. One bad line refuses the whole command.
 - A word that starts with a byte-order mark (U+FEFF) can't be added, or be on a line of a file. If an older list has one, remove it by giving it as an argument, since a mark that starts piped input is dropped.
@@ -29,7 +35,8 @@
 - Freed space is used again. An edit that leaves over a quarter of the file free also packs it, and needs disk room for a copy of the file meanwhile.
 - An edit waits for commands that are reading the list, but not for their output to be taken. So a search finds all its words before it prints any. A reader that comes later waits for the edit. A command that has waited 10 s says so on standard error, and goes on waiting.
 - The file `journal` in a list's folder is part of the list, so copy the whole folder and never delete that file. A journal that's damaged, or is from another graph file, is refused. A journal that an older build left is still used, but an older build refuses this one's.
+- The journal has pages of the list, and gets a new file's usual permissions. So it's the folder's permissions that keep a list private, and not the graph file's alone.
 - An edit needs permission to write, even if it changes nothing. So does recovery, even in a command that only reads.
 - A page from another commit than the rest of the file is damage. A command reports damage only in the pages that it needs, and `check` needs them all. A whole file that's put back, as from a backup, is the list that it was then.
-- A list in the first format, which has no sum pages, is checked in full and packed by the first command that opens it. That needs permission to write, and is a commit of its own. If the check fails, the list is reported as damaged and left alone.
+- A list in the first format, which has no sum pages, is checked in full and packed by the first command that opens it, even one that only reads. That needs permission to write, and is a commit of its own, after which the first release can't read the list. If the check fails, the list is reported as damaged and left alone.
 - The graph file can be up to 16 GiB, which is as far as its 32-bit links reach. An edit that would pass that is refused.
