@@ -25,7 +25,7 @@ type Command =
   | has(Given)                   // test words, and exit with 1 unless all are in the list
   | list                         // print every word
   | fill(pattern: Text)          // print the words that fit PATTERN, in which ? is a blank
-  | rack(tiles: Text)            // print the words that some of TILES can spell, where ? is a blank
+  | rack(tiles: Text, Spelling)  // print the words that some of TILES can spell, where ? is a blank
   | stats                        // print the numbers of words, states and bytes
   | check                        // check the whole file, and that no two states are equivalent
   | compact                      // give back the file's free space now
@@ -33,6 +33,10 @@ type Command =
 data Given {
   words: List<Text>,
   from: cli.FileOrDash?,  // also take a word from each line of FILE
+}
+
+data Spelling {
+  all: Bool,  // only the words that use every tile
 }
 
 Options is cli.Cli { list as "LIST", command as "COMMAND" }
@@ -163,7 +167,7 @@ fn run(list: Path, command: Command) -> Exit {
     :has(given) => return test_words(list, given)
     :list => _ = print_words(list, Everything {})  // An empty list is no failure.
     :fill(text) => return print_words(list, Pattern.new(parse_argument(text)))
-    :rack(text) => return print_words(list, Rack.new(parse_argument(text)))
+    :rack(text, how) => return print_words(list, Rack.new(parse_argument(text), uses_all: how.all))
     :stats => io.write_stdout(store.read(list, (edit pager) => describe(edit pager)))
     :compact => store.update(list, (edit pager) => compaction.compact(edit pager))
     :check => {

@@ -204,6 +204,14 @@ test "a rack spells words from some of its tiles" with scenarios {
   })
 }
 
+test "with --all, a word uses every tile, blanks included" with scenarios {
+  with_list("at pat Pat pât pet tap taps", () => {
+    expect run_command("answers rack --all pta") == prints("pat\ntap\n")
+    expect run_command("answers rack t?p --all") == prints("pat\npet\npât\ntap\n")
+    expect run_command("answers rack --all pta??") == CommandResult { exit_code: 1 }
+  })
+}
+
 test "stats gives the totals, and check passes" with scenarios {
   with_list("tap taps top tops", () => {
     expect run_command("answers stats")

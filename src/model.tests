@@ -39,6 +39,11 @@ pub fn spells(word: Str, rack: Str) -> Bool {
   short <= tiles.count(tile => tile == '?')
 }
 
+// Each letter takes one tile, so none is left over if there are as many letters as tiles.
+pub fn spells_with_all(word: Str, rack: Str) -> Bool {
+  spells(word, rack) and word.char_count() == rack.char_count()
+}
+
 // A minimal graph has one state for each different set of endings that some beginning has.
 pub fn fewest_states(words: [Text]) -> Size {
   var endings = Map<List<u8>, List<List<u8>>>()

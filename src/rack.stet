@@ -18,6 +18,7 @@ spec fn blanks_needed(letters: [Char], tiles: [Char]) -> Int {
 pub type Rack {
   left: Map<Char, Size>,
   played: List<Char> = [],
+  pub readonly exact_size: Size?,  // the number of tiles, if a word has to use them all
   pub readonly tiles: ProofOnly<List<Char>>,
   letters: ProofOnly<List<Char>> = proof_only([]),
 }
@@ -46,10 +47,11 @@ spec fn is_thrifty(played: [Char], letters: [Char], tiles: [Char]) -> Bool {
       == if letters.count_of(letter) > tiles.count_of(letter) { blank } else { letter }
 }
 
-pub fn Rack.new(text: Str) -> Rack {
+pub fn Rack.new(text: Str, uses_all: Bool = false) -> Rack {
   claim result.tiles == text.char_list()
     and result.played.is_empty()
     and result.spelled().is_empty()
+  claim result.exact_size == if uses_all { some(text.char_list().size) } else { none }
 
   tiles = text.char_list()
   var left = Map<Char, Size>()
@@ -59,7 +61,7 @@ pub fn Rack.new(text: Str) -> Rack {
     left.get_or_insert(tile, 0) += 1
   }
 
-  Rack { left, tiles: proof_only(tiles) }
+  Rack { left, exact_size: if uses_all { tiles.size } else { none }, tiles: proof_only(tiles) }
 }
 
 // Takes this tile, if one is left.
@@ -71,7 +73,10 @@ fn take_tile(edit left: Map<Char, Size>, tile: Char) -> Char? {
 }
 
 pub Rack is Filter {
-  spec fn wants(self, letters: [Char]) -> Bool { spells(letters, @tiles) }
+  spec fn wants(self, letters: [Char]) -> Bool {
+    spells(letters, @tiles) and (@exact_size is none or @exact_size == letters.size)
+  }
+
   spec fn spelled(self) -> [Char] { @letters }
 
   // A blank can do whatever a letter's own tile can, so saving it for later never loses a word.
@@ -110,7 +115,7 @@ pub Rack is Filter {
     @letters = proof_only(@letters[..@played.size])
   }
 
-  fn is_satisfied(self) -> Bool { true }
+  fn is_satisfied(self) -> Bool { @exact_size is none or @exact_size == @played.size }
 }
 
 proof fn longer_words_need_no_fewer(beginning: [Char], letters: [Char], tiles: [Char]) {

@@ -1,6 +1,6 @@
 import system { FakeDisk }
 import ./graph { Batch, Change }
-import ./model { Clue, Spelling, fills, spell, spells, write_clue }
+import ./model { Clue, Spelling, fills, spell, spells, spells_with_all, write_clue }
 import ./pattern { Pattern }
 import ./rack { Rack }
 import ./slots
@@ -33,6 +33,8 @@ test "a rack finds what a plain scan does" (spellings: List<Spelling>, clue: Clu
   words = distinct_words(spellings)
   text = write_clue(clue)
   expect matches(words, Rack.new(text)) == words.filter(word => spells(word, text))
+  expect matches(words, Rack.new(text, uses_all: true))
+    == words.filter(word => spells_with_all(word, text))
 }
 
 test "a question mark in a word takes a blank" {
