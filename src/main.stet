@@ -7,6 +7,7 @@ import ./compaction
 import ./graph { Batch, Change, Tally }
 import ./journal
 import ./layout
+import ./loose
 import ./pager { Damaged, Image, Pager, TooLarge, page_size }
 import ./pattern { Pattern }
 import ./rack { Rack }
@@ -36,7 +37,8 @@ data Given {
 }
 
 data Spelling {
-  all: Bool,  // only the words that use every tile
+  loose: Bool,  // ignore case, accents, spaces and punctuation
+  all: Bool,    // only the words that use every tile
 }
 
 Options is cli.Cli { list as "LIST", command as "COMMAND" }
@@ -150,6 +152,16 @@ fn print_words<F: Filter + Copy>(list: Path, filter: F) -> Exit {
   if lines.is_empty() { :not_found } else { :done }
 }
 
+fn spell_words(list: Path, text: Str, how: Spelling) -> Exit {
+  if not how.loose { return print_words(list, Rack.new(text, uses_all: how.all)) }
+  tiles = loose.fold_tiles(text)
+  if tiles.is_empty() {
+    fail BadInput { message: "a loose rack needs a letter or a blank" }
+  }
+
+  print_words(list, loose.new(Rack.new(tiles, uses_all: how.all)))
+}
+
 fn describe(edit pager: Pager) -> Text {
   word_count = layout.get(edit pager, :word_count)
   state_count = layout.get(edit pager, :state_count)
@@ -167,7 +179,7 @@ fn run(list: Path, command: Command) -> Exit {
     :has(given) => return test_words(list, given)
     :list => _ = print_words(list, Everything {})  // An empty list is no failure.
     :fill(text) => return print_words(list, Pattern.new(parse_argument(text)))
-    :rack(text, how) => return print_words(list, Rack.new(parse_argument(text), uses_all: how.all))
+    :rack(text, how) => return spell_words(list, parse_argument(text), how)
     :stats => io.write_stdout(store.read(list, (edit pager) => describe(edit pager)))
     :compact => store.update(list, (edit pager) => compaction.compact(edit pager))
     :check => {

@@ -212,6 +212,50 @@ test "with --all, a word uses every tile, blanks included" with scenarios {
   })
 }
 
+// Runs the scene on a list whose answers are written in many ways.
+fn with_hunt(scene: fn()) {
+  words = [
+    "RED HERRING",
+    "red-herring",
+    "Red Herring?",
+    "red herrings",
+    "Café",
+    "CAFE",
+    "cafe\u{301}",
+    "R2-D2",
+    "?!",
+    "...",
+    "banana",
+    "Santa Ana",
+    "O’Brien",
+    "listen",
+    "Silent!",
+    "IN-LETS",
+    "list",
+    "tinsel town",
+    "Straße",
+  ]
+
+  with_list("", () => {
+    expect run_command("answers add --from -", input: words.join("\n"))
+      == prints("added 19, removed 0\n")
+    scene()
+  })
+}
+
+test "a loose rack spells keys" with scenarios {
+  with_hunt(() => {
+    expect run_command("answers rack --loose --all Ten-Li?") == prints("IN-LETS\nSilent!\nlisten\n")
+    expect run_command("answers rack --loose 'TÉN [LIS]*'")
+      == prints("IN-LETS\nSilent!\nlist\nlisten\n")
+
+    // Three blanks would spell `?!` and `...`, but their keys are empty.
+    expect run_command("answers rack --loose ???") == CommandResult { exit_code: 1 }
+    expect run_command("answers rack --loose '* !'")
+      == refusal(2, "a loose rack needs a letter or a blank")
+  })
+}
+
 test "stats gives the totals, and check passes" with scenarios {
   with_list("tap taps top tops", () => {
     expect run_command("answers stats")

@@ -44,6 +44,55 @@ pub fn spells_with_all(word: Str, rack: Str) -> Bool {
   spells(word, rack) and word.char_count() == rack.char_count()
 }
 
+const foldings: List<(Text, Char)> = [
+  ("ÀÁÂÃÄÅàáâãäå", 'a'),
+  ("Çç", 'c'),
+  ("ÈÉÊËèéêë", 'e'),
+  ("ÌÍÎÏìíîï", 'i'),
+  ("Ññ", 'n'),
+  ("ÒÓÔÕÖØòóôõöø", 'o'),
+  ("ÙÚÛÜùúûü", 'u'),
+  ("ÝŸýÿ", 'y'),
+]
+
+pub fn key_letter(letter: Char) -> Char? {
+  code = Int(letter)
+  if code < 128 {
+    byte = u8(code)
+    return if byte.is_letter() or byte.is_digit() { Char(byte.lower_ascii()) } else { none }
+  }
+
+  if code is 0xa1 | 0xbf | 0xa0 | 0x300..=0x36f | 0x2010..=0x2027 { return none }
+  for (accented, plain) in foldings {
+    for other in accented.chars {
+      if other == letter { return plain }
+    }
+  }
+
+  letter
+}
+
+pub fn key(text: Str) -> Text {
+  Text.from_chars(text.char_list().filter_map(letter => key_letter(letter)))
+}
+
+// Few keys, each with many spellings. Letters of one, two and three bytes are dropped.
+pub table Sign | text: Str {
+  a            | "a"
+  capital_a    | "A"
+  a_grave      | "À"
+  b            | "b"
+  sharp_s      | "ß"
+  space        | " "
+  question     | "?"
+  accent       | "\u{301}"
+  dash         | "—"
+}
+
+pub type Phrase = List<Sign> where 1 <= it.size <= 4
+
+pub fn write_phrase(phrase: Phrase) -> Text { phrase.map(sign => sign.text).join("") }
+
 // A minimal graph has one state for each different set of endings that some beginning has.
 pub fn fewest_states(words: [Text]) -> Size {
   var endings = Map<List<u8>, List<List<u8>>>()

@@ -1,0 +1,23 @@
+// A text's key is what a hunt reads of it: its letters, without case, accents or punctuation.
+
+// Returns what a letter becomes in a key, or none if it's dropped.
+pub fn fold(letter: Char) -> Char? {
+  match letter {
+    'a'..='z' | '0'..='9' => letter
+    'A'..='Z' => letter.lower_ascii()
+    '\u{0}'..='\u{7f}' | '¡' | '¿' | '\u{a0}' => none
+    '\u{300}'..='\u{36f}' => none    // separate accents
+    '\u{2010}'..='\u{2027}' => none  // dashes, curly quotes and the like
+    'À'..='Å' | 'à'..='å' => 'a'
+    'Ç' | 'ç' => 'c'
+    'È'..='Ë' | 'è'..='ë' => 'e'
+    'Ì'..='Ï' | 'ì'..='ï' => 'i'
+    'Ñ' | 'ñ' => 'n'
+    'Ò'..='Ö' | 'Ø' | 'ò'..='ö' | 'ø' => 'o'
+    'Ù'..='Ü' | 'ù'..='ü' => 'u'
+    'Ý' | 'Ÿ' | 'ý' | 'ÿ' => 'y'
+    else => letter
+  }
+}
+
+pub spec fn key_of(letters: [Char]) -> [Char] { letters.filter_map(letter => fold(letter)) }

@@ -1,0 +1,51 @@
+// Searching by keys, so that case, spaces and punctuation make no difference.
+import ./keys { fold, key_of }
+import ./letters { Word }
+import ./pattern { blank }
+import ./search { Filter }
+
+// Wants the words whose keys the inner filter wants, apart from those whose keys are empty.
+pub type Loose<F: Filter> { pub readonly inner: F, letters: List<Char> = [], key_size: Size = 0 }
+  claim @inner.spelled() == key_of(@letters) and @key_size == key_of(@letters).size
+
+pub fn new<F: Filter>(take inner: F) -> Loose<F> {
+  proved require inner.spelled().is_empty()
+
+  Loose { inner }
+}
+
+pub Loose<F: Filter> is Filter {
+  spec fn wants(self, letters: [Char]) -> Bool {
+    not key_of(letters).is_empty() and @inner.wants(key_of(letters))
+  }
+
+  spec fn spelled(self) -> [Char] { @letters }
+
+  fn push(edit self, letter: Char) -> Bool {
+    if fold(letter) is some(folded) {
+      if not @inner.push(folded) { return false }
+      @key_size += 1
+    }
+
+    @letters.push(letter)
+    true
+  }
+
+  fn pop(edit self) {
+    letter = @letters.pop() else panic("only a letter that was pushed is popped")
+    if fold(letter) is not none {
+      @inner.pop()
+      @key_size -= 1
+    }
+  }
+
+  fn is_satisfied(self) -> Bool { @key_size > 0 and @inner.is_satisfied() }
+}
+
+// Treats a rack's tiles as for a key, but keeps its blanks.
+pub fn fold_tiles(tiles: Str) -> Text {
+  Text.from_chars(tiles.char_list()
+    .filter_map(tile => if tile == blank { tile } else { fold(tile) }))
+}
+
+expect fold_tiles("Tén-[Li]*?ß") == "tenli?ß"

@@ -1,0 +1,36 @@
+import system { FakeDisk }
+import ./graph { Batch, Change }
+import ./model { Phrase, key, spells, spells_with_all, write_phrase }
+import ./pager { Pager }
+import ./rack { Rack }
+
+with Fs, Disk, FileInfo, FileControl = FakeDisk.new()
+
+fn graph_of(words: [Text]) -> Pager {
+  var pager = graph.new()
+  _ = graph.apply(edit pager, Batch.of(words.map(word => Change { word, is_wanted: true })))
+  pager
+}
+
+fn found_by<F: Filter>(words: [Text], take inner: F) -> List<Text> {
+  var pager = graph_of(words), found = List<Text>()
+  search.each_word(edit pager, new(inner), word => found.push(word))
+  found
+}
+
+fn distinct_words(phrases: [Phrase]) -> List<Text> {
+  Set.of(phrases.map(phrase => write_phrase(phrase))).keys().sorted()
+}
+
+test "a loose rack finds what a plain scan of the keys does" (
+  phrases: List<Phrase>,
+  tiles: Phrase,
+) {
+  words = distinct_words(phrases)
+  text = write_phrase(tiles)
+  plain = key(text) + "?".repeat(text.count("?"))
+  expect found_by(words, Rack.new(fold_tiles(text)))
+    == words.filter(word => key(word) != "" and spells(key(word), plain))
+  expect found_by(words, Rack.new(fold_tiles(text), uses_all: true))
+    == words.filter(word => key(word) != "" and spells_with_all(key(word), plain))
+}
