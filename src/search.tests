@@ -1,4 +1,5 @@
 import system { FakeDisk }
+import ./choices { Choices }
 import ./graph { Batch, Change }
 import ./model { Clue, Spelling, fills, spell, spells, spells_with_all, write_clue }
 import ./pattern { Pattern }
@@ -35,6 +36,12 @@ test "a rack finds what a plain scan does" (spellings: List<Spelling>, clue: Clu
   expect matches(words, Rack.new(text)) == words.filter(word => spells(word, text))
   expect matches(words, Rack.new(text, uses_all: true))
     == words.filter(word => spells_with_all(word, text))
+}
+
+test "one walk finds each chosen word once" (spellings: List<Spelling>, asked: List<Spelling>) {
+  words = distinct_words(spellings)
+  chosen = (asked + spellings.first_items(2) + asked).map(letters => spell(letters))
+  expect matches(words, Choices.new(chosen)) == words.filter(word => chosen.has(word))
 }
 
 test "a question mark in a word takes a blank" {
