@@ -21,3 +21,9 @@ pub fn fold(letter: Char) -> Char? {
 }
 
 pub spec fn key_of(letters: [Char]) -> [Char] { letters.filter_map(letter => fold(letter)) }
+
+pub fn key(text: Str) -> Text {
+  claim result.char_list() == key_of(text.char_list())
+
+  Text.from_chars(text.char_list().filter_map(letter => fold(letter)))
+}

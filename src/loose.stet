@@ -1,6 +1,9 @@
 // Searching by keys, so that case, spaces and punctuation make no difference.
+import ./choices { Choices }
+import ./graph
 import ./keys { fold, key_of }
 import ./letters { Word }
+import ./pager { Pager }
 import ./pattern { blank }
 import ./search { Filter }
 
@@ -40,6 +43,25 @@ pub Loose<F: Filter> is Filter {
   }
 
   fn is_satisfied(self) -> Bool { @key_size > 0 and @inner.is_satisfied() }
+}
+
+// Returns the words that each guess matches, in order of their code points.
+pub fn matches(edit pager: Pager, guesses: [Text]) -> List<List<Text>> {
+  wanted = guesses.map(guess => keys.key(guess))
+  var found = List<Text>()
+  search.each_word(edit pager, new(Choices.new(wanted)), word => found.push(word))
+  by_key = found.group_by(word => keys.key(word))
+
+  var answers = List<List<Text>>()
+  for at, guess in guesses {
+    if wanted[at].is_empty() {
+      answers.push(if graph.has(edit pager, guess) { [guess] } else { [] })
+    } else {
+      answers.push(by_key.get(wanted[at]) else [])
+    }
+  }
+
+  answers
 }
 
 // Treats a rack's tiles as for a key, but keeps its blanks.

@@ -34,3 +34,15 @@ test "a loose rack finds what a plain scan of the keys does" (
   expect found_by(words, Rack.new(fold_tiles(text), uses_all: true))
     == words.filter(word => key(word) != "" and spells_with_all(key(word), plain))
 }
+
+test "guesses match what a plain scan of the keys does" (
+  phrases: List<Phrase>,
+  asked: List<Phrase>,
+) {
+  words = distinct_words(phrases)
+  guesses = (asked + phrases.first_items(2)).map(phrase => write_phrase(phrase))
+  var pager = graph_of(words)
+  expect matches(edit pager, guesses) == guesses.map(guess => {
+    words.filter(word => if key(guess) == "" { word == guess } else { key(word) == key(guess) })
+  })
+}

@@ -23,7 +23,7 @@ type Command =
   | add(Given)                   // add words, in one commit
   | remove(Given)                // remove words, in one commit
   | apply(file: cli.FileOrDash)  // make a file's +WORD and -WORD changes, in one commit
-  | has(Given)                   // test words, and exit with 1 unless all are in the list
+  | has(Given, Matching)         // test words, and exit with 1 unless all are in the list
   | list                         // print every word
   | fill(pattern: Text)          // print the words that fit PATTERN, in which ? is a blank
   | rack(tiles: Text, Spelling)  // print the words that some of TILES can spell, where ? is a blank
@@ -34,6 +34,10 @@ type Command =
 data Given {
   words: List<Text>,
   from: cli.FileOrDash?,  // also take a word from each line of FILE
+}
+
+data Matching {
+  loose: Bool,  // ignore case, accents, spaces and punctuation
 }
 
 data Spelling {
@@ -140,6 +144,19 @@ fn test_words(list: Path, given: Given) -> Exit {
   if answers.has(false) { :not_found } else { :done }
 }
 
+fn test_guesses(list: Path, given: Given) -> Exit {
+  var guesses = List<Text>()
+  given.each_word(is_adding: false, guess => guesses.push(guess))
+  answers = store.read(list, (edit pager) => loose.matches(edit pager, guesses))
+  io.with_stdout(print => for i, guess in guesses { print(answer_line(guess, answers[i])) })
+
+  if answers.any(found => found.is_empty()) { :not_found } else { :done }
+}
+
+fn answer_line(guess: Str, found: [Text]) -> Text {
+  if found.is_empty() { "no {guess}\n" } else { "yes {guess}\t{found.join("\t")}\n" }
+}
+
 // The words are printed once the list is unlocked, so they can be piped to an edit of that list.
 fn print_words<F: Filter + Copy>(list: Path, filter: F) -> Exit {
   var lines = ""
@@ -176,7 +193,8 @@ fn run(list: Path, command: Command) -> Exit {
     :add(given) => edit_list(list, given.batch(is_wanted: true))
     :remove(given) => edit_list(list, given.batch(is_wanted: false))
     :apply(file) => edit_list(list, read_changes(file))
-    :has(given) => return test_words(list, given)
+    :has(given, how) if how.loose => return test_guesses(list, given)
+    :has(given, _) => return test_words(list, given)
     :list => _ = print_words(list, Everything {})  // An empty list is no failure.
     :fill(text) => return print_words(list, Pattern.new(parse_argument(text)))
     :rack(text, how) => return spell_words(list, parse_argument(text), how)

@@ -243,6 +243,46 @@ fn with_hunt(scene: fn()) {
   })
 }
 
+test "a loose guess is answered with each word that has its key" with scenarios {
+  with_hunt(() => {
+    guesses = `redherring CAFÈ "o'brien" r2d2 rd ?! !? STRASSE STRAßE`
+    expect run_command("answers has --loose {guesses}") == CommandResult {
+      exit_code: 1,
+      stdout: """
+        yes redherring\tRED HERRING\tRed Herring?\tred-herring
+        yes CAFÈ\tCAFE\tCafé\tcafe\u{301}
+        yes o'brien\tO’Brien
+        yes r2d2\tR2-D2
+        no rd
+        yes ?!\t?!
+        no !?
+        no STRASSE
+        yes STRAßE\tStraße
+
+        """,
+    }
+
+    expect run_command("answers has --loose LIST -f -", input: " l.i.s.t?\r\n\nLIST")
+      == prints("yes LIST\tlist\nyes  l.i.s.t?\tlist\nyes LIST\tlist\n")
+    expect run_command("answers has --loose l?st")
+      == CommandResult { exit_code: 1, stdout: "no l?st\n" }
+    expect run_command("answers has --loose list ''") == refusal(2, "a word can't be empty")
+    expect run_command("answers has redherring")
+      == CommandResult { exit_code: 1, stdout: "no redherring\n" }
+  })
+}
+
+test "edits refuse --loose" with scenarios {
+  with_list("tap", () => {
+    before = graph_file()
+    edit_command =
+      each("add --loose top", "remove --loose tap", "apply --loose -", "compact --loose")
+    result = run_command("answers {edit_command}", input: "-tap\n")
+    expect result.exit_code == 2 and result.stdout == "" and result.stderr.contains("--loose")
+    expect graph_file() == before
+  })
+}
+
 test "a loose rack spells keys" with scenarios {
   with_hunt(() => {
     expect run_command("answers rack --loose --all Ten-Li?") == prints("IN-LETS\nSilent!\nlisten\n")
