@@ -1,6 +1,7 @@
 import system { FakeDisk }
+import ./glob { Glob }
 import ./graph { Batch, Change }
-import ./model { Phrase, key, spells, spells_with_all, write_phrase }
+import ./model { Phrase, Pieces, fills_loosely, key, spells, spells_with_all, write_phrase }
 import ./pager { Pager }
 import ./rack { Rack }
 
@@ -45,4 +46,13 @@ test "guesses match what a plain scan of the keys does" (
   expect matches(edit pager, guesses) == guesses.map(guess => {
     words.filter(word => if key(guess) == "" { word == guess } else { key(word) == key(guess) })
   })
+}
+
+test "a loose pattern finds what a plain scan of the keys does" (
+  phrases: List<Phrase>,
+  pieces: Pieces,
+) {
+  words = distinct_words(phrases)
+  expect found_by(words, Glob.new(glob.parse(pieces.map(piece => piece.text).join(""))))
+    == words.filter(word => key(word) != "" and fills_loosely(key(word).char_list(), pieces))
 }

@@ -4,6 +4,7 @@ import io
 import system
 import ./audit
 import ./compaction
+import ./glob { Glob }
 import ./graph { Batch, Change, Tally }
 import ./journal
 import ./layout
@@ -19,17 +20,17 @@ import ./words
 data Options { list: cli.File, command: Command }
 
 type Command =
-  | create                       // make an empty list
-  | add(Given)                   // add words, in one commit
-  | remove(Given)                // remove words, in one commit
+  | create  // make an empty list
+  | add(Given)  // add words, in one commit
+  | remove(Given)  // remove words, in one commit
   | apply(file: cli.FileOrDash)  // make a file's +WORD and -WORD changes, in one commit
-  | has(Given, Matching)         // test words, and exit with 1 unless all are in the list
-  | list                         // print every word
-  | fill(pattern: Text)          // print the words that fit PATTERN, in which ? is a blank
+  | has(Given, Matching)  // test words, and exit with 1 unless all are in the list
+  | list  // print every word
+  | fill(pattern: Text, Filling)  // print the words that fit PATTERN, in which ? is a blank
   | rack(tiles: Text, Spelling)  // print the words that some of TILES can spell, where ? is a blank
-  | stats                        // print the numbers of words, states and bytes
-  | check                        // check the whole file, and that no two states are equivalent
-  | compact                      // give back the file's free space now
+  | stats  // print the numbers of words, states and bytes
+  | check  // check the whole file, and that no two states are equivalent
+  | compact  // give back the file's free space now
 
 data Given {
   words: List<Text>,
@@ -38,6 +39,10 @@ data Given {
 
 data Matching {
   loose: Bool,  // ignore case, accents, spaces and punctuation
+}
+
+data Filling {
+  loose: Bool,  // ignore case, accents, spaces and punctuation, and allow *, [abc] and [^abc]
 }
 
 data Spelling {
@@ -169,6 +174,12 @@ fn print_words<F: Filter + Copy>(list: Path, filter: F) -> Exit {
   if lines.is_empty() { :not_found } else { :done }
 }
 
+fn fill_words(list: Path, text: Str, how: Filling) -> Exit {
+  if not how.loose { return print_words(list, Pattern.new(text)) }
+  places = glob.parse(text) catch problem { fail BadInput { message: problem.message } }
+  print_words(list, loose.new(Glob.new(places)))
+}
+
 fn spell_words(list: Path, text: Str, how: Spelling) -> Exit {
   if not how.loose { return print_words(list, Rack.new(text, uses_all: how.all)) }
   tiles = loose.fold_tiles(text)
@@ -196,7 +207,7 @@ fn run(list: Path, command: Command) -> Exit {
     :has(given, how) if how.loose => return test_guesses(list, given)
     :has(given, _) => return test_words(list, given)
     :list => _ = print_words(list, Everything {})  // An empty list is no failure.
-    :fill(text) => return print_words(list, Pattern.new(parse_argument(text)))
+    :fill(text, how) => return fill_words(list, parse_argument(text), how)
     :rack(text, how) => return spell_words(list, parse_argument(text), how)
     :stats => io.write_stdout(store.read(list, (edit pager) => describe(edit pager)))
     :compact => store.update(list, (edit pager) => compaction.compact(edit pager))

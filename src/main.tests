@@ -283,6 +283,41 @@ test "edits refuse --loose" with scenarios {
   })
 }
 
+test "a loose pattern is fitted to whole keys" with scenarios {
+  with_hunt(() => {
+    expect run_command("answers fill --loose *AN*A") == prints("Santa Ana\nbanana\n")
+    expect run_command("answers fill --loose '[^l][ÉIN]? *[GT]'")
+      == prints("RED HERRING\nRed Herring?\nSilent!\nred-herring\n")
+    expect run_command("answers fill --loose red?erring")
+      == prints("RED HERRING\nRed Herring?\nred-herring\n")
+    expect run_command("answers fill --loose ??") == CommandResult { exit_code: 1 }
+
+    // These are all but the two words whose keys are empty.
+    expect run_command("answers fill --loose *").stdout.lines().size == 17
+  })
+}
+
+test "a bad loose pattern is refused" with scenarios {
+  with_list("tap", () => {
+    (text, message) = each(
+      ("[a-e]*", "a set can't have a character that a key drops, such as - or a space"),
+      ("t[]p", "a set can't be empty"),
+      ("t[ap", "a bracket has no partner"),
+      ("...", "a loose pattern needs a letter, a blank, a star or a set"),
+    )
+
+    expect run_command("answers fill --loose {text}") == refusal(2, message)
+  })
+}
+
+test "without --loose, stars and brackets are plain letters" with scenarios {
+  with_list("a ab a* [a] a]", () => {
+    expect run_command("answers fill a*") == prints("a*\n")
+    expect run_command("answers fill [?]") == prints("[a]\n")
+    expect run_command("answers rack --all ]a") == prints("a]\n")
+  })
+}
+
 test "a loose rack spells keys" with scenarios {
   with_hunt(() => {
     expect run_command("answers rack --loose --all Ten-Li?") == prints("IN-LETS\nSilent!\nlisten\n")

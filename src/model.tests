@@ -93,6 +93,32 @@ pub type Phrase = List<Sign> where 1 <= it.size <= 4
 
 pub fn write_phrase(phrase: Phrase) -> Text { phrase.map(sign => sign.text).join("") }
 
+// The parts of a loose pattern, and which of a key's letters each takes.
+pub table Piece | text: Str | letters: Str {
+  run           | "*"       | "abß"
+  blank         | "?"       | "abß"
+  a             | "À"       | "a"
+  b             | "-b"      | "b"
+  a_or_sharp_s  | "[ßA]"    | "aß"
+  not_a         | "[^á]"    | "bß"
+}
+
+pub type Pieces = List<Piece> where 1 <= it.size <= 5
+
+// Tries every length for each run.
+pub fn fills_loosely(key: [Char], pieces: [Piece]) -> Bool {
+  piece = pieces.first() else return key.is_empty()
+  for size in 0..=key.size {
+    if (piece is :run or size == 1)
+        and key[..size].all(letter => piece.letters.char_list().has(letter))
+        and fills_loosely(key[size..], pieces[1..]) {
+      return true
+    }
+  }
+
+  false
+}
+
 // A minimal graph has one state for each different set of endings that some beginning has.
 pub fn fewest_states(words: [Text]) -> Size {
   var endings = Map<List<u8>, List<List<u8>>>()
