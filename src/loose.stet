@@ -48,8 +48,7 @@ pub Loose<F: Filter> is Filter {
 // Returns the words that each guess matches, in order of their code points.
 pub fn matches(edit pager: Pager, guesses: [Text]) -> List<List<Text>> {
   wanted = guesses.map(guess => keys.key(guess))
-  var found = List<Text>()
-  search.each_word(edit pager, new(Choices.new(wanted)), word => found.push(word))
+  found = search.find(edit pager, new(Choices.new(wanted)))
   by_key = found.group_by(word => keys.key(word))
 
   var answers = List<List<Text>>()
@@ -62,6 +61,14 @@ pub fn matches(edit pager: Pager, guesses: [Text]) -> List<List<Text>> {
   }
 
   answers
+}
+
+// Returns the words of each key that several share. Both the groups and their words keep the order
+// that they were given in.
+pub fn clashes(words: [Text]) -> List<List<Text>> {
+  words.group_by(word => keys.key(word)).filter_map((key, group) => {
+    if group.size > 1 and not key.is_empty() { group } else { none }
+  })
 }
 
 // Treats a rack's tiles as for a key, but keeps its blanks.

@@ -14,9 +14,8 @@ fn graph_of(words: [Text]) -> Pager {
 }
 
 fn found_by<F: Filter>(words: [Text], take inner: F) -> List<Text> {
-  var pager = graph_of(words), found = List<Text>()
-  search.each_word(edit pager, new(inner), word => found.push(word))
-  found
+  var pager = graph_of(words)
+  search.find(edit pager, new(inner))
 }
 
 fn distinct_words(phrases: [Phrase]) -> List<Text> {
@@ -55,4 +54,12 @@ test "a loose pattern finds what a plain scan of the keys does" (
   words = distinct_words(phrases)
   expect found_by(words, Glob.new(glob.parse(pieces.map(piece => piece.text).join(""))))
     == words.filter(word => key(word) != "" and fills_loosely(key(word).char_list(), pieces))
+}
+
+test "each word is on a line with all those that share its key, if any do" (phrases: List<Phrase>) {
+  words = distinct_words(phrases)
+  expect clashes(words) == words.filter_map(word => {
+    same = words.filter(other => key(other) == key(word))
+    if key(word) != "" and same.size > 1 and same[0] == word { same } else { none }
+  })
 }

@@ -28,6 +28,7 @@ type Command =
   | list  // print every word
   | fill(pattern: Text, Filling)  // print the words that fit PATTERN, in which ? is a blank
   | rack(tiles: Text, Spelling)  // print the words that some of TILES can spell, where ? is a blank
+  | clashes  // print the words that differ only in case, accents, spaces or punctuation
   | stats  // print the numbers of words, states and bytes
   | check  // check the whole file, and that no two states are equivalent
   | compact  // give back the file's free space now
@@ -190,6 +191,12 @@ fn spell_words(list: Path, text: Str, how: Spelling) -> Exit {
   print_words(list, loose.new(Rack.new(tiles, uses_all: how.all)))
 }
 
+fn print_clashes(list: Path) -> Exit {
+  groups = loose.clashes(store.read(list, (edit pager) => search.find(edit pager, Everything {})))
+  io.with_stdout(print => for group in groups { print("{group.join("\t")}\n") })
+  if groups.is_empty() { :not_found } else { :done }
+}
+
 fn describe(edit pager: Pager) -> Text {
   word_count = layout.get(edit pager, :word_count)
   state_count = layout.get(edit pager, :state_count)
@@ -209,6 +216,7 @@ fn run(list: Path, command: Command) -> Exit {
     :list => _ = print_words(list, Everything {})  // An empty list is no failure.
     :fill(text, how) => return fill_words(list, parse_argument(text), how)
     :rack(text, how) => return spell_words(list, parse_argument(text), how)
+    :clashes => return print_clashes(list)
     :stats => io.write_stdout(store.read(list, (edit pager) => describe(edit pager)))
     :compact => store.update(list, (edit pager) => compaction.compact(edit pager))
     :check => {

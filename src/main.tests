@@ -331,6 +331,25 @@ test "a loose rack spells keys" with scenarios {
   })
 }
 
+test "clashes are the words that share a key, unless it's empty" with scenarios {
+  with_hunt(() => {
+    expect run_command("answers clashes")
+      == prints("CAFE\tCafé\tcafe\u{301}\nRED HERRING\tRed Herring?\tred-herring\n")
+  })
+}
+
+test "lines of clashes are in order of their first words, and not of their keys" with scenarios {
+  with_list("a á b B c (c) Ж ж", () => {
+    expect run_command("answers clashes") == prints("(c)\tc\nB\tb\na\tá\n")
+  })
+}
+
+test "a list with no clashes exits with 1" with scenarios {
+  with_list(each("", "tap top ?! ..."), () => {
+    expect run_command("answers clashes") == CommandResult { exit_code: 1 }
+  })
+}
+
 test "stats gives the totals, and check passes" with scenarios {
   with_list("tap taps top tops", () => {
     expect run_command("answers stats")

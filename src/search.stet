@@ -135,6 +135,13 @@ pub fn each_word<F: Filter, E>(edit pager: Pager, take filter: F, found: fn(Str)
   }
 }
 
+// Returns the words that `each_word` reports.
+pub fn find<F: Filter>(edit pager: Pager, take filter: F) -> List<Text> {
+  var words = List<Text>()
+  each_word(edit pager, filter, word => words.push(word))
+  words
+}
+
 spec fn fits<F: Filter>(pager: Pager, filter: F, word: Str) -> Bool {
   not word.is_empty() and graph.has_word(pager, word.bytes) and filter.wants(word.char_list())
 }
