@@ -170,7 +170,8 @@ test "a page that's out of date is reported, and packing doesn't hide it" with s
     (stale, reported, recorder) = each((0, 1, 0), (1, 1, 0), (4, 4, 1))
     mixed = with_old_page(before, graph_file(), stale)
     write_file("answers/graph", mixed)
-    for command in ["list", "has tap", "fill t?p", "rack tap", "add a", "compact", "check"] {
+    commands: List<Text> = ["list", "has tap", "fill t?p", "rack tap", "add a", "compact", "check"]
+    for command in commands + key_searches {
       expect run_command("answers {command}") == refusal(
         4,
         "the list is damaged: page {reported} is from another commit than page {recorder}",
@@ -372,6 +373,22 @@ test "the file shrinks by itself once over a quarter of it is free" with scenari
   })
 }
 
+test "a loose search reads only the pages that it needs" with scenarios {
+  with_list("Tap {long_word()}", () => {
+    // This page has only states from the middle of the long word.
+    var bytes = graph_file()
+    bytes[5 * pager.page_size + 10] ^= 1
+    write_file("answers/graph", bytes)
+    expect run_command("answers has --loose TAP") == prints("yes TAP\tTap\n")
+    expect run_command("answers fill --loose {each("?a?", "t*", "[^z]*")}") == prints("Tap\n")
+    expect run_command("answers rack --loose pat?") == prints("Tap\n")
+    for command in ["has --loose tap {long_word()}", "fill --loose *p", "clashes"] {
+      expect run_command("answers {command}")
+        == refusal(4, "the list is damaged: page 5 fails its checksum")
+    }
+  })
+}
+
 test "compact gives back a smaller amount" with scenarios {
   with_list("tap", () => {
     _ = run_command("answers remove tap")
@@ -439,6 +456,27 @@ test "any command upgrades a list of the first format" with scenarios {
   })
 }
 
+const key_searches: List<Text> = [
+  "has --loose TIP",
+  "fill --loose T?P*",
+  "rack --loose --all P-T-?",
+  "clashes",
+]
+
+test "a search by keys upgrades a list of the first format" with scenarios {
+  with_first_format(() => {
+    (command, expected) = each(
+      ("has --loose CAFE", prints("yes CAFE\tcafé\n")),
+      ("fill --loose *E", prints("café\n")),
+      ("rack --loose --all FACE", prints("café\n")),
+      ("clashes", CommandResult { exit_code: 1 }),
+    )
+
+    expect run_command("answers {command}") == expected
+    expect graph_file().starts_with("WRDGRPH2")
+  })
+}
+
 test "a list of the first format with a page out of date isn't upgraded" with scenarios {
   with_list("", () => {
     // Page 2 has the lookup table's one page of buckets, and this is how it began.
@@ -482,6 +520,22 @@ test "a commit that an earlier build didn't finish is undone" with scenarios {
     write_file("answers/journal", each(first_journal, second_journal))
     expect run_command("answers list") == prints("café\ntap\ntop\n")
     expect run_command("answers check") == prints("ok\n")
+  })
+}
+
+test "a search by keys undoes an unfinished commit first" with scenarios {
+  with_list("", () => {
+    write_file("answers/graph", second_format)
+    write_file("answers/journal", second_journal)
+    result = run_command("answers {each(key_searches)}")
+    expect result.stderr == "" and not result.stdout.contains("tip")
+    expect read_file_bytes("answers/journal") is none
+  })
+}
+
+test "a search by keys sees all of an edit or none of it" with scenarios {
+  with_list("tap top", () => {
+    check_concurrent("answers {each(key_searches)}", "answers add Tip tip TAP", reads: readers)
   })
 }
 

@@ -31,7 +31,7 @@ expect 0 'added 1, removed 1' lists/answers apply changes
 expect 0 'tap\ntip\ntop' lists/answers list
 
 # An argument that isn't UTF-8 is refused, and isn't taken for the letters that it's escaped as.
-for command in add remove has fill rack; do
+for command in add remove has fill rack 'has --loose' 'fill --loose' 'rack --loose'; do
   expect 2 '' lists/answers $command "$(printf 'caf\351')"
 done
 escape_letter=$(printf '\364\217\273\251')
