@@ -12,8 +12,27 @@ pub type Choices {
   spans: List<Span>,
   letters: ProofOnly<List<Char>> = proof_only([]),
 }
+  claim is_in_order(@words) and @spans.size == @letters.size + 1
+  claim every depth, span in @spans { is_span_of(span, @words, @letters[..depth]) }
+
+spec fn is_in_order(words: [List<Char>]) -> Bool {
+  every j in 0..words.size {
+    every i in 0..j { words[i] <= words[j] }
+  }
+}
+
+// The span has just the words that begin this way.
+spec fn is_span_of(span: Span, words: [List<Char>], beginning: [Char]) -> Bool {
+  span.start <= span.end <= words.size
+    and every i, word in words { beginning.is_prefix_of(word) == (span.start <= i < span.end) }
+}
 
 pub fn Choices.new(texts: [Text]) -> Choices {
+  claim result.spelled().is_empty()
+  claim every word: Word {
+    result.wants(word.letters) == any text in texts { text.char_list() == word.letters }
+  }
+
   var words = texts.map(text => text.char_list())
   words.sort()
   spans: List<Span> = [Span { start: 0, end: words.size }]
@@ -36,6 +55,7 @@ pub Choices is Filter {
     depth = @spans.size - 1
     span = @spans[depth]
     left = @words[span.start..span.end]
+    proof next_letters_rise(@words, span, @letters)
     start = span.start + left.partition_point(word => code_at(word, depth) < Int(letter))
     end = span.start + left.partition_point(word => code_at(word, depth) <= Int(letter))
     if start == end { return false }
@@ -53,6 +73,16 @@ pub Choices is Filter {
   fn is_satisfied(self) -> Bool {
     depth = @spans.size - 1
     span = @spans[depth]
+    proof next_letters_rise(@words, span, @letters)
     span.start < span.end and @words[span.start].size == depth
+  }
+}
+
+proof fn next_letters_rise(words: [List<Char>], span: Span, beginning: [Char]) {
+  require is_in_order(words), is_span_of(span, words, beginning), beginning.size <= 1 << 48
+  claim every j in span.start..span.end {
+    every i in span.start..j {
+      code_at(words[i], beginning.size) <= code_at(words[j], beginning.size)
+    }
   }
 }

@@ -1,4 +1,6 @@
 // Loose patterns, which may have runs and sets as well as blanks. They're fitted to keys.
+part proofs/glob
+
 import ./keys { fold }
 import ./letters { Word }
 import ./search { Filter }
@@ -72,6 +74,22 @@ fn is_match(letters: [Char], places: [Place]) -> Bool {
   // The place after the latest run is `resume`, and the letter after it is `run_end`.
   var at: Size = 0, next: Size = 0, resume: Size = 0, run_end: Size = 0
   loop {
+    invariant run_end <= at <= letters.size and resume <= next <= places.size
+    invariant at - run_end == next - resume and has_no_run(places, resume, next)
+    invariant resume == 0 or places[resume - 1] is :run
+
+    // Either the rest fits from here, or it does with the latest run a letter longer.
+    invariant fits(letters, places)
+      == (fits(letters[at..], places[next..])
+        or (resume > 0
+          and run_end < letters.size
+          and fits(letters[run_end + 1..], places[resume - 1..])))
+
+    proof if resume > 0 and run_end < letters.size {
+      lengthening_a_run(letters, places, run_end + 1, resume - 1, next - resume)
+    }
+
+    proof one_step(letters, places, at, next)
     if next < places.size and places[next] is :run {
       next += 1
       resume = next
@@ -83,6 +101,7 @@ fn is_match(letters: [Char], places: [Place]) -> Bool {
       next += 1
     } else if resume > 0 {
       run_end += 1
+      proof one_step(letters, places, run_end, resume - 1)
       at = run_end
       next = resume
     } else {
@@ -93,6 +112,8 @@ fn is_match(letters: [Char], places: [Place]) -> Bool {
 
 // Only the places before the first run can rule out a branch. The rest are fitted to whole words.
 pub type Glob { pub readonly places: List<Place>, head_size: Size, letters: List<Char> = [] }
+  claim @head_size <= @places.size and has_no_run(@places, 0, @head_size)
+  claim @head_size == @places.size or @places[@head_size] is :run
 
 pub fn Glob.new(take places: List<Place>) -> Glob {
   claim result.places == old places and result.spelled().is_empty()
@@ -106,7 +127,17 @@ pub Glob is Filter {
   spec fn spelled(self) -> [Char] { @letters }
 
   fn push(edit self, letter: Char) -> Bool {
-    place = @places.get(min(@letters.size, @head_size)) else return false
+    at = min(@letters.size, @head_size)
+    prove every word: Word {
+      if at < word.letters.size and fits(word.letters, @places) {
+        at < @places.size and @places[at].takes(word.letters[at])
+      }
+    } by {
+      passing_places(word.letters, @places, 0, 0, at)
+      one_step(word.letters, @places, at, at)
+    }
+
+    place = @places.get(at) else return false
     if not place.takes(letter) { return false }
     @letters.push(letter)
     true

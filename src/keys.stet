@@ -27,3 +27,16 @@ pub fn key(text: Str) -> Text {
 
   Text.from_chars(text.char_list().filter_map(letter => fold(letter)))
 }
+
+pub proof fn keys_join(front: [Char], back: [Char]) {
+  claim key_of(front + back) == key_of(front) + key_of(back)
+}
+
+pub proof fn a_beginning_begins_the_key(beginning: [Char], letters: [Char]) {
+  require beginning.is_prefix_of(letters)
+  claim key_of(beginning).is_prefix_of(key_of(letters))
+
+  prove letters == beginning + letters[beginning.size..]
+
+  keys_join(beginning, letters[beginning.size..])
+}

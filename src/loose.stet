@@ -26,7 +26,19 @@ pub Loose<F: Filter> is Filter {
 
   fn push(edit self, letter: Char) -> Bool {
     if fold(letter) is some(folded) {
-      if not @inner.push(folded) { return false }
+      if not @inner.push(folded) {
+        spec longer = @letters + [letter]
+        prove key_of(longer) == @inner.spelled() + [folded]
+        prove every word: Word {
+          if longer.is_prefix_of(word.letters) { not @wants(word.letters) }
+        } by {
+          keys.a_beginning_begins_the_key(longer, word.letters)
+          prove not @inner.wants(Word { letters: key_of(word.letters) }.letters)
+        }
+
+        return false
+      }
+
       @key_size += 1
     }
 
