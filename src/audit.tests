@@ -118,7 +118,7 @@ test "no job panics or hangs on a wrong byte" (page: u8, offset: Offset, value: 
   {
     match each(0..4) {
       0 => check(edit pager)
-      1 => search.each_word(edit pager, Everything {}, _ => {})
+      1 => _ = search.find(edit pager, Everything {})
       2 => compaction.compact(edit pager)
       else => {
         set_words(edit pager, ["axe", "bx", "dogs"], true)

@@ -6,11 +6,7 @@ import ./search { Everything }
 
 with Fs, Disk, FileInfo, FileControl = FakeDisk.new()
 
-fn all_words(edit pager: Pager) -> List<Text> {
-  var found = List<Text>()
-  search.each_word(edit pager, Everything {}, word => found.push(word))
-  found
-}
+fn all_words(edit pager: Pager) -> List<Text> { search.find(edit pager, Everything {}) }
 
 test "packing keeps the words, and edits go on from it" (batches: List<List<(Spelling, Bool)>>) {
   var packed = graph.new(), unpacked = graph.new()

@@ -165,14 +165,10 @@ fn answer_line(guess: Str, found: [Text]) -> Text {
 
 // The words are printed once the list is unlocked, so they can be piped to an edit of that list.
 fn print_words<F: Filter + Copy>(list: Path, filter: F) -> Exit {
-  var lines = ""
-  store.read(list, (edit pager) => search.each_word(edit pager, filter, word => {
-    lines.add(word)
-    lines.push('\n')
-  }))
-
-  io.with_stdout(print => print(lines))
-  if lines.is_empty() { :not_found } else { :done }
+  var lines = search.Lines {}
+  store.read(list, (edit pager) => search.each_word(edit pager, filter, edit lines))
+  io.with_stdout(print => print(lines.text))
+  if lines.text.is_empty() { :not_found } else { :done }
 }
 
 fn fill_words(list: Path, text: Str, how: Filling) -> Exit {

@@ -52,18 +52,52 @@ pub Everything is Filter {
   fn is_satisfied(self) -> Bool { true }
 }
 
+// Keeps the words that a walk finds.
+pub trait Collector {
+  spec kept(self) -> [Text]
+
+  keep(edit self, word: Str)
+    claim every text: Text {
+      @kept().count_of(text) == (old self).kept().count_of(text) + Int(text == word)
+    }
+}
+
+// Words that are only to be printed take much less memory as one text.
+pub data Lines { text: Text = "", words: ProofOnly<List<Text>> = proof_only([]) }
+
+pub Lines is Collector {
+  spec fn kept(self) -> [Text] { @words }
+
+  fn keep(edit self, word: Str) {
+    @text.add(word)
+    @text.push('\n')
+    @words = proof_only(@words + [word])
+  }
+}
+
+data Found { words: List<Text> = [] }
+
+Found is Collector {
+  spec fn kept(self) -> [Text] { @words }
+  fn keep(edit self, word: Str) { @words.push(word) }
+}
+
 // A whole letter's worth of steps, from the state that's `depth` letters below the root.
 // `beginning` has all the letters from the root to `target`.
 data Branch { depth: Size, letter: Char, target: StateId, beginning: ProofOnly<List<Char>> }
 
-// The filter has to be new.
-pub fn each_word<F: Filter, E>(edit pager: Pager, take filter: F, found: fn(Str) fails E) {
+// The filter and the collector have to be new.
+pub fn each_word<F: Filter, C: Collector>(edit pager: Pager, take filter: F, edit found: C) {
   spec was = old pager
-  spec is_valid = graph.is_sound(was) and (old filter).spelled().is_empty()
+  spec is_valid =
+    graph.is_sound(was) and (old filter).spelled().is_empty() and (old found).kept().is_empty()
+  claim only_reads(was, pager)
 
-  // Each word of the list that the filter wants is reported once, and no other is.
+  // Each word of the list that the filter wants is kept once, and no other is.
   claim if succeeds and pager.is_faithful and is_valid {
-    every text: Text { report(text).calls.size == Int(fits(was, old filter, text)) }
+    every text: Text {
+      found.kept().count_of(text) == Int(fits(was, old filter, text))
+    }
   }
 
   proof if is_valid { graph.root_is_live(was) }
@@ -88,10 +122,10 @@ pub fn each_word<F: Filter, E>(edit pager: Pager, take filter: F, found: fn(Str)
         and are_below(was, pending, filter.spelled())
     }
 
-    // A wanted word has either been reported, or is still to be reached by just one branch.
+    // A wanted word has either been kept, or is still to be reached by just one branch.
     invariant if pager.is_faithful and is_valid {
       every text: Text {
-        report(text).calls.size
+        found.kept().count_of(text)
             + (if (old filter).wants(text.char_list()) {
               owed(was, pending, text.char_list())
             } else {
@@ -124,7 +158,7 @@ pub fn each_word<F: Filter, E>(edit pager: Pager, take filter: F, found: fn(Str)
     if depth >= state_count { fail Damaged { problem: "a path in the graph has no end" } }
 
     reached = stored.load(edit pager, branch.target)
-    if reached.is_final and filter.is_satisfied() { report(word, found) }
+    if reached.is_final and filter.is_satisfied() { found.keep(word) }
     push_branches(edit pager, edit pending, depth, reached, [], branch.beginning)
     proof if pager.is_faithful and is_valid {
       prove word.bytes == spelling(branch.beginning)
@@ -135,19 +169,23 @@ pub fn each_word<F: Filter, E>(edit pager: Pager, take filter: F, found: fn(Str)
   }
 }
 
-// Returns the words that `each_word` reports.
+// Returns the words that the filter wants, as a list.
 pub fn find<F: Filter>(edit pager: Pager, take filter: F) -> List<Text> {
-  var words = List<Text>()
-  each_word(edit pager, filter, word => words.push(word))
-  words
+  claim only_reads(old pager, pager)
+  claim if succeeds and graph.goes_on(old pager, pager) and (old filter).spelled().is_empty() {
+    every text: Text {
+      result.count_of(text) == Int(fits(old pager, old filter, text))
+    }
+  }
+
+  var found = Found {}
+  each_word(edit pager, filter, edit found)
+  found.words
 }
 
-spec fn fits<F: Filter>(pager: Pager, filter: F, word: Str) -> Bool {
+pub spec fn fits<F: Filter>(pager: Pager, filter: F, word: Str) -> Bool {
   not word.is_empty() and graph.has_word(pager, word.bytes) and filter.wants(word.char_list())
 }
-
-// A claim can count the calls of this, but not those of `found`.
-fn report<E>(word: Str, found: fn(Str) fails E) { found(word) }
 
 // Takes back this many letters.
 fn back_up<F: Filter>(edit filter: F, edit word: Text, count: Int) {

@@ -9,10 +9,9 @@ import ./slots
 with Fs, Disk, FileInfo, FileControl = FakeDisk.new()
 
 fn matches<F: Filter>(words: [Text], take filter: F) -> List<Text> {
-  var pager = graph.new(), found = List<Text>()
+  var pager = graph.new()
   _ = graph.apply(edit pager, Batch.of(words.map(word => Change { word, is_wanted: true })))
-  each_word(edit pager, filter, word => found.push(word))
-  found
+  find(edit pager, filter)
 }
 
 fn distinct_words(spellings: [Spelling]) -> List<Text> {
@@ -62,5 +61,5 @@ test "a graph that loops is reported" {
   looping.link(each('a', 0xf0), id)
   pager.write(slots.address(id) + 8, looping.encode())
   layout.set(edit pager, :root, id)
-  expect each_word(edit pager, Everything {}, _ => {}) fails Damaged { .. }
+  expect find(edit pager, Everything {}) fails Damaged { .. }
 }
