@@ -1,4 +1,5 @@
 // A text's key is what a hunt reads of it: its letters, without case, accents or punctuation.
+import ./letters
 
 // Returns what a letter becomes in a key, or none if it's dropped.
 pub fn fold(letter: Char) -> Char? {
@@ -28,7 +29,54 @@ pub fn key(text: Str) -> Text {
   Text.from_chars(text.char_list().filter_map(letter => fold(letter)))
 }
 
-pub proof fn keys_join(front: [Char], back: [Char]) {
+pub spec fn has_key(word: Str, name: Str) -> Bool { key_of(word.char_list()) == name.char_list() }
+
+// Each word is in its key's group as often as it was given, and is in no other.
+pub spec fn are_grouped(words: [Text], groups: Map<Text, List<Text>>) -> Bool {
+  (every word in words {
+    any name, _ in groups { has_key(word, name) }
+  })
+    and every name, members in groups {
+      every word: Text {
+        members.count_of(word) == if has_key(word, name) { words.count_of(word) } else { 0 }
+      }
+    }
+}
+
+// The groups are in order of their first words, and each keeps its words' order.
+pub fn group(words: [Text]) -> Map<Text, List<Text>> {
+  claim are_grouped(words, result)
+
+  proof letters.texts_differ_in_letters()
+  var groups = Map<Text, List<Text>>()
+  for at, word in words {
+    invariant are_grouped(words[..at], groups)
+
+    prove words[..at + 1] == words[..at] + [word]
+    groups.get_or_insert(key(word), []).push(word)
+  }
+
+  groups
+}
+
+// Changing a letter's case, or putting in spaces or punctuation anywhere, never hides a word.
+pub proof fn styling_keeps_the_key(front: [Char], letter: Char, back: [Char]) {
+  claim key_of(front + [letter.lower_ascii()] + back) == key_of(front + [letter] + back)
+  claim if letter is ' '..='/' | ':'..='@' | '['..='`' | '{'..='~' | '’' | '—' {
+    key_of(front + [letter] + back) == key_of(front + back)
+  }
+
+  keys_join(front, back)
+  keys_join(front + [letter], back)
+  keys_join(front + [letter.lower_ascii()], back)
+}
+
+// So a word is always found by typing its key.
+pub proof fn a_key_is_its_own_key(letters: [Char]) {
+  claim key_of(key_of(letters)) == key_of(letters)
+}
+
+proof fn keys_join(front: [Char], back: [Char]) {
   claim key_of(front + back) == key_of(front) + key_of(back)
 }
 

@@ -36,6 +36,16 @@ pub proof fn a_text_has_one_spelling(word: Str, letters: [Char]) {
   utf8_back(spelling(letters), word.bytes)
 }
 
+pub proof fn texts_differ_in_letters() {
+  claim every a: Text {
+    every b: Text { a == b or a.char_list() != b.char_list() }
+  }
+
+  prove every text: Text { spelling(text.char_list()) == text.bytes } by {
+    a_text_has_one_spelling(text, text.char_list())
+  }
+}
+
 proof fn spelling_is_utf8(letters: [Char]) {
   claim is_utf8(spelling(letters))
   claim utf8_chars(spelling(letters)) == letters.map(letter => Int(u32(letter)))
