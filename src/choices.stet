@@ -55,7 +55,6 @@ pub Choices is Filter {
     depth = @spans.size - 1
     span = @spans[depth]
     left = @words[span.start..span.end]
-    proof next_letters_rise(@words, span, @letters)
     start = span.start + left.partition_point(word => code_at(word, depth) < Int(letter))
     end = span.start + left.partition_point(word => code_at(word, depth) <= Int(letter))
     if start == end { return false }
@@ -73,16 +72,6 @@ pub Choices is Filter {
   fn is_satisfied(self) -> Bool {
     depth = @spans.size - 1
     span = @spans[depth]
-    proof next_letters_rise(@words, span, @letters)
     span.start < span.end and @words[span.start].size == depth
-  }
-}
-
-proof fn next_letters_rise(words: [List<Char>], span: Span, beginning: [Char]) {
-  require is_in_order(words), is_span_of(span, words, beginning), beginning.size <= 1 << 48
-  claim every j in span.start..span.end {
-    every i in span.start..j {
-      code_at(words[i], beginning.size) <= code_at(words[j], beginning.size)
-    }
   }
 }

@@ -71,11 +71,13 @@ pub spec fn fits(letters: [Char], places: [Place]) -> Bool {
 fn is_match(letters: [Char], places: [Place]) -> Bool {
   claim result == fits(letters, places)
 
-  // The place after the latest run is `resume`, and the letter after it is `run_end`.
+  // The latest run's letters end at `run_end`, and the places after it start at `resume`.
   var at: Size = 0, next: Size = 0, resume: Size = 0, run_end: Size = 0
   loop {
     invariant run_end <= at <= letters.size and resume <= next <= places.size
     invariant at - run_end == next - resume and has_no_run(places, resume, next)
+
+    // `resume` is 0 only until there has been a run.
     invariant resume == 0 or places[resume - 1] is :run
 
     // Either the rest fits from here, or it does with the latest run a letter longer.
@@ -89,7 +91,6 @@ fn is_match(letters: [Char], places: [Place]) -> Bool {
       lengthening_a_run(letters, places, run_end + 1, resume - 1, next - resume)
     }
 
-    proof one_step(letters, places, at, next)
     if next < places.size and places[next] is :run {
       next += 1
       resume = next
@@ -101,7 +102,6 @@ fn is_match(letters: [Char], places: [Place]) -> Bool {
       next += 1
     } else if resume > 0 {
       run_end += 1
-      proof one_step(letters, places, run_end, resume - 1)
       at = run_end
       next = resume
     } else {
@@ -134,7 +134,6 @@ pub Glob is Filter {
       }
     } by {
       passing_places(word.letters, @places, 0, 0, at)
-      one_step(word.letters, @places, at, at)
     }
 
     place = @places.get(at) else return false

@@ -65,10 +65,6 @@ pub proof fn styling_keeps_the_key(front: [Char], letter: Char, back: [Char]) {
   claim if letter is ' '..='/' | ':'..='@' | '['..='`' | '{'..='~' | '’' | '—' {
     key_of(front + [letter] + back) == key_of(front + back)
   }
-
-  keys_join(front, back)
-  keys_join(front + [letter], back)
-  keys_join(front + [letter.lower_ascii()], back)
 }
 
 // So a word is always found by typing its key.
@@ -76,15 +72,7 @@ pub proof fn a_key_is_its_own_key(letters: [Char]) {
   claim key_of(key_of(letters)) == key_of(letters)
 }
 
-proof fn keys_join(front: [Char], back: [Char]) {
-  claim key_of(front + back) == key_of(front) + key_of(back)
-}
-
 pub proof fn a_beginning_begins_the_key(beginning: [Char], letters: [Char]) {
   require beginning.is_prefix_of(letters)
   claim key_of(beginning).is_prefix_of(key_of(letters))
-
-  prove letters == beginning + letters[beginning.size..]
-
-  keys_join(beginning, letters[beginning.size..])
 }

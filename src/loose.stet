@@ -34,7 +34,6 @@ pub Loose<F: Filter> is Filter {
           if longer.is_prefix_of(word.letters) { not @wants(word.letters) }
         } by {
           keys.a_beginning_begins_the_key(longer, word.letters)
-          prove not @inner.wants(Word { letters: key_of(word.letters) }.letters)
         }
 
         return false
@@ -96,20 +95,9 @@ pub fn matches(edit pager: Pager, guesses: [Text]) -> List<List<Text>> {
     } else {
       prove keys.has_key(guess, wanted[at]) and not key_of(guess.char_list()).is_empty()
       answers.push(by_key.get(wanted[at]) else [])
-      prove wanted.has(wanted[at])
       prove every word: Text {
         answers[at].count_of(word)
           == if keys.has_key(word, wanted[at]) { found.count_of(word) } else { 0 }
-      }
-
-      prove every word: Text {
-        keys.has_key(word, wanted[at]) == (word == guess or share_a_key(word, guess))
-      }
-
-      prove every word: Text {
-        if graph.goes_on(was, pager) and keys.has_key(word, wanted[at]) {
-          found.count_of(word) == Int(graph.has_word(was, word.bytes))
-        }
       }
 
       prove if graph.goes_on(was, pager) { is_answer(was, guess, answers[at]) }
@@ -140,8 +128,6 @@ fn find_keys(edit pager: Pager, wanted: [Text]) -> List<Text> {
         not word.is_empty() and filter.wants(word.char_list())
       }
     }
-  } by {
-    prove filter.inner.wants(Word { letters: key.char_list() }.letters)
   }
 
   search.find(edit pager, filter)

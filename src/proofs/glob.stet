@@ -5,22 +5,6 @@ spec fn has_no_run(places: [Place], start: Int, end: Int) -> Bool {
   0 <= start and end <= places.size and every i in start..end { places[i] is not :run }
 }
 
-// This is `fits`, said of positions.
-proof fn one_step(letters: [Char], places: [Place], at: Int, next: Int) {
-  require 0 <= at <= letters.size, 0 <= next <= places.size
-  claim fits(letters[at..], places[next..])
-    == if next == places.size {
-      at == letters.size
-    } else if places[next] is :run {
-      fits(letters[at..], places[next + 1..])
-        or (at < letters.size and fits(letters[at + 1..], places[next..]))
-    } else {
-      at < letters.size
-        and places[next].takes(letters[at])
-        and fits(letters[at + 1..], places[next + 1..])
-    }
-}
-
 // Places that aren't runs take a letter each.
 proof fn passing_places(letters: [Char], places: [Place], at: Int, next: Int, count: Int) {
   require 0 <= at <= letters.size, count >= 0, has_no_run(places, next, next + count)
@@ -28,10 +12,7 @@ proof fn passing_places(letters: [Char], places: [Place], at: Int, next: Int, co
   claim at + count <= letters.size and fits(letters[at + count..], places[next + count..])
   decreases count
 
-  if count > 0 {
-    one_step(letters, places, at, next)
-    passing_places(letters, places, at + 1, next + 1, count - 1)
-  }
+  if count > 0 { passing_places(letters, places, at + 1, next + 1, count - 1) }
 }
 
 // However much a run takes, the `count` places after it need their letters. If another run follows
@@ -51,11 +32,9 @@ proof fn lengthening_a_run(letters: [Char], places: [Place], at: Int, run: Int, 
 
   decreases letters.size - at
 
-  one_step(letters, places, at, run)
   if fits(letters[at..], places[run + 1..]) {
     passing_places(letters, places, at, run + 1, count)
   } else if at < letters.size {
     lengthening_a_run(letters, places, at + 1, run, count)
-    if at + count <= letters.size { one_step(letters, places, at + count, after) }
   }
 }
