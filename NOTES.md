@@ -12,6 +12,8 @@ None.
 6. A damaged file is reported, and never read as a different list.
 7. A loose test or search finds every stored word whose key fits, once, and no other, however that word is cased, spaced or punctuated.
 8. Two words share a line of `clashes` exactly when they have the same key and it isn't empty.
+9. After a successful `apply`, a word is there or not as the last file that names it says.
+10. Each file's line has the numbers that applying it alone, after the files before it, would have printed.
 
 ## Other rules
 - A word is kept byte for byte, even with spaces at its ends, so `CAFE`, `cafe` and `café` are three words, and edits refuse `--loose`. It can't be empty, and has no longest length. One that starts with `-` goes after `--`.
@@ -27,9 +29,12 @@ None.
 - A word whose key is empty clashes with nothing, and no loose `fill` or `rack` finds it, not even `*`. A guess whose key is empty matches only the word that's exactly that guess.
 - On three million words, one guess or a pattern such as `red?erring` is answered at once, without reading the whole list. Ten thousand guesses take a few seconds at most, and twenty stars no longer than a few runs of `list`.
 - A command takes one `--from`, and a second is refused.
-- In an input file, empty lines are skipped, and CR LF is allowed, as is a byte-order mark at the very start. One bad line refuses the whole command.
+- `apply` takes one or more files, and makes their changes in the order given. A file that's named twice is applied twice, but a second `-` is bad input.
+- All of an `apply`'s files are one edit, under rule 4. So a bad line in any of them, or one that can't be read, leaves the list as it was, and no numbers are printed. With several files, a bad line is reported as `NAME: line N: …`.
+- With several files, `apply` prints `NAME: added N, removed N` for each, even one that changes nothing, and no totals. The name is printed as given, byte for byte. A word that one file adds and the next removes is counted in both.
+- In each input file, empty lines are skipped, and CR LF is allowed, as is a byte-order mark at the very start. One bad line refuses the whole command.
 - A word that starts with a byte-order mark (U+FEFF) can't be added, or be on a line of a file. If an older list has one, remove it by giving it as an argument, since a mark that starts piped input is dropped.
-- Adding a word that's there, or removing one that isn't, is no error and isn't counted. If `apply` names a word twice, the last line counts.
+- Adding a word that's there, or removing one that isn't, is no error and isn't counted. If one of `apply`'s files names a word twice, its last line counts.
 - `list` exits with 0 even if the list is empty.
 - An edit that exits with 3 may have been committed, as when only its report was lost. Running it again is safe.
 - Freed space is used again. An edit that leaves over a quarter of the file free also packs it, and needs disk room for a copy of the file meanwhile.
