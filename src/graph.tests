@@ -31,14 +31,17 @@ fn expect_exactly(edit pager: Pager, words: [Text]) {
   audit.check(edit pager)
 }
 
-fn apply_to_both(edit pager: Pager, edit words: Set<Text>, changes: List<Change>) {
+fn apply_to_set(edit words: Set<Text>, changes: [Change]) -> Tally {
   before = copy words
   for change in changes {
     if change.is_wanted { words.add(change.word) } else { words.swap_remove(change.word) }
   }
 
-  expect apply(edit pager, Batch.of(changes))
-    == Tally { added: words.difference(before).size, removed: before.difference(words).size }
+  Tally { added: words.difference(before).size, removed: before.difference(words).size }
+}
+
+fn apply_to_both(edit pager: Pager, edit words: Set<Text>, changes: List<Change>) {
+  expect apply(edit pager, Batch.of(changes)) == apply_to_set(edit words, changes)
   expect_exactly(edit pager, words.keys())
   for change in changes {
     expect has(edit pager, change.word) == words.has(change.word)
@@ -86,6 +89,29 @@ test "the graph agrees with a plain set" (batches: List<List<(Spelling, Bool)>>)
     changes = batch.map(((letters, is_wanted)) => Change { word: spell(letters), is_wanted })
     apply_to_both(edit pager, edit words, changes)
   }
+}
+
+test "a word that one batch adds and the next removes is counted in both" {
+  var pager = new()
+  batches = [Batch.of([add("a"), add("b")]), Batch.of([]), Batch.of([remove("a"), add("b")])]
+  expect apply_in_order(edit pager, batches) == [
+    Tally { added: 2, removed: 0 },
+    Tally { added: 0, removed: 0 },
+    Tally { added: 0, removed: 1 },
+  ]
+  expect_exactly(edit pager, ["b"])
+}
+
+test "batches in order agree with a plain set" (lines: List<List<(Spelling, Bool)>>) {
+  var pager = new(), words = Set<Text>(), batches = List<Batch>(), expected = List<Tally>()
+  for batch in lines {
+    changes = batch.map(((letters, is_wanted)) => Change { word: spell(letters), is_wanted })
+    expected.push(apply_to_set(edit words, changes))
+    batches.push(Batch.of(changes))
+  }
+
+  expect apply_in_order(edit pager, batches) == expected
+  expect_exactly(edit pager, words.keys())
 }
 
 test "every single edit to every list of these words" {
