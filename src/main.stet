@@ -23,7 +23,7 @@ type Command =
   | create  // make an empty list
   | add(Given)  // add words, in one commit
   | remove(Given)  // remove words, in one commit
-  | apply(file: cli.FileOrDash)  // make a file's +WORD and -WORD changes, in one commit
+  | apply(file: Files)  // make each file's +WORD and -WORD changes in turn, in one commit
   | has(Given, Matching)  // test words, and exit with 1 unless all are in the list
   | list  // print every word
   | fill(pattern: Text, Filling)  // print the words that fit PATTERN, in which ? is a blank
@@ -32,6 +32,8 @@ type Command =
   | stats  // print the numbers of words, states and bytes
   | check  // check the whole file, and that no two states are equivalent
   | compact  // give back the file's free space now
+
+type Files = List<cli.FileOrDash> where it.size > 0
 
 data Given {
   words: List<Text>,
@@ -72,8 +74,8 @@ fn parse_argument(argument: Str, is_adding: Bool = false) -> Text {
   }
 }
 
-// Calls `f` on each line that isn't empty.
-fn each_line(file: cli.FileOrDash, f: fn([u8]) fails words.Problem) {
+// Calls `f` on each line that isn't empty. The message about a bad one starts with `label`.
+fn each_line(file: cli.FileOrDash, label: Str, f: fn([u8]) fails words.Problem) {
   var number = 0
   io.reader_or_stdin(file.path()).each_line(line => {
     number += 1
@@ -81,7 +83,7 @@ fn each_line(file: cli.FileOrDash, f: fn([u8]) fails words.Problem) {
   }) catch e {
     fail BadInput {
       message: match e {
-        words.Problem(problem) => "line {number}: {problem.message}"
+        words.Problem(problem) => "{label}line {number}: {problem.message}"
         io.Error(error) => "{error}"
       },
     }
@@ -92,7 +94,7 @@ fn each_line(file: cli.FileOrDash, f: fn([u8]) fails words.Problem) {
 fn Given.each_word(self, is_adding: Bool, f: fn(take Text)) {
   if @words.is_empty() and @from is none { fail BadInput { message: "give a WORD or --from FILE" } }
   for word in @words { f(parse_argument(word, is_adding)) }
-  if @from is some(file) { each_line(file, line => f(words.parse(line))) }
+  if @from is some(file) { each_line(file, label: "", line => f(words.parse(line))) }
 }
 
 fn Given.batch(self, is_wanted: Bool) -> Batch {
@@ -101,40 +103,60 @@ fn Given.batch(self, is_wanted: Bool) -> Batch {
   Batch.of(changes)
 }
 
-fn read_changes(file: cli.FileOrDash) -> Batch {
+fn read_changes(file: cli.FileOrDash, label: Str) -> Batch {
   var changes = List<Change>()
-  each_line(file, line => changes.push(words.parse_change(line)))
+  each_line(file, label, line => changes.push(words.parse_change(line)))
   Batch.of(changes)
 }
 
-// This is all that `add`, `remove` and `apply` do with their words.
-fn edit_list(list: Path, batch: Batch, image: Image = Image {}) {
-  // What's committed is the list that was opened, with just the batch's changes, and it's minimal.
+// Every file is read before the list is opened, so a bad one leaves it alone.
+fn apply_files(list: Path, files: Files) {
+  if files.count(file => file.file() is none) > 1 {
+    fail BadInput { message: "standard input (-) can be given only once" }
+  }
+
+  labels = files.map(file => if files.size > 1 { "{file.text()}: " } else { "" })
+  edit_list(list, List.filled_by(files.size, i => read_changes(files[i], labels[i])), labels)
+}
+
+// This is all that `add`, `remove` and `apply` do with their words. Each batch has a label, which
+// starts its line of the report.
+fn edit_list(list: Path, batches: [Batch], labels: [Text] = [""], image: Image = Image {}) {
+  require labels.size == batches.size
+
+  // What's committed is the list that was opened, with just the batches' changes, and it's minimal.
   claim before journal.commit(_, _, edited) {
     every Pager.open returned opened {
-      if graph.goes_on(opened, edited) { is_right_edit(opened, edited, batch) }
+      if graph.goes_on(opened, edited) { is_right_edit(opened, edited, batches) }
     }
   }
 
   // An edit isn't reported until it's safe.
   claim before io.write_stdout(_) { store.update returned _ }
 
-  tally = store.update(list, (edit pager) => edit_graph(edit pager, batch), image)
-  io.write_stdout("added {tally.added}, removed {tally.removed}\n")
+  tallies = store.update(list, (edit pager) => edit_graph(edit pager, batches), image)
+  var lines = ""
+  for i, tally in tallies {
+    lines.add("{labels[i]}added {tally.added}, removed {tally.removed}\n")
+  }
+
+  io.write_stdout(system.raw_name_bytes(lines))  // A file's name needn't be UTF-8.
 }
 
-spec fn is_right_edit(before: Pager, after: Pager, batch: Batch) -> Bool {
-  graph.is_edited(before, after, batch) and graph.is_minimal(after) and graph.is_sound(after)
+spec fn is_right_edit(before: Pager, after: Pager, batches: [Batch]) -> Bool {
+  graph.is_edited_in_order(before, after, batches)
+    and graph.is_minimal(after)
+    and graph.is_sound(after)
 }
 
-fn edit_graph(edit pager: Pager, batch: Batch) -> Tally {
-  claim if succeeds and graph.goes_on(old pager, pager) { is_right_edit(old pager, pager, batch) }
-  claim if succeeds { graph.apply returned result }
+fn edit_graph(edit pager: Pager, batches: [Batch]) -> List<Tally> {
+  claim if succeeds and graph.goes_on(old pager, pager) { is_right_edit(old pager, pager, batches) }
+  claim if succeeds { graph.apply_in_order returned result }
 
-  tally = graph.apply(edit pager, batch)
+  tallies = graph.apply_in_order(edit pager, batches)
   if compaction.is_due(edit pager) { compaction.compact(edit pager) }
   proof if graph.goes_on(old pager, pager) { graph.sound_graphs_are_minimal(pager) }
-  tally
+  tallies
 }
 
 fn test_words(list: Path, given: Given) -> Exit {
@@ -204,9 +226,9 @@ fn describe(edit pager: Pager) -> Text {
 fn run(list: Path, command: Command) -> Exit {
   match command {
     :create => store.create(list, graph.new())
-    :add(given) => edit_list(list, given.batch(is_wanted: true))
-    :remove(given) => edit_list(list, given.batch(is_wanted: false))
-    :apply(file) => edit_list(list, read_changes(file))
+    :add(given) => edit_list(list, [given.batch(is_wanted: true)])
+    :remove(given) => edit_list(list, [given.batch(is_wanted: false)])
+    :apply(files) => apply_files(list, files)
     :has(given, how) if how.loose => return test_guesses(list, given)
     :has(given, _) => return test_words(list, given)
     :list => _ = print_words(list, Everything {})  // An empty list is no failure.

@@ -410,6 +410,111 @@ test "apply adds and removes words together, or does nothing" with scenarios {
   })
 }
 
+test "apply goes through its files in order, and reports on each" with scenarios {
+  with_list("", () => {
+    write_file("round1.txt", "+tap\n+taps\n+top")
+    write_file("round2.txt", "{mark}-taps\r\n+tops\r\n\r\n+tap\r\n")
+    expect run_command("answers apply round1.txt round2.txt")
+      == prints("round1.txt: added 3, removed 0\nround2.txt: added 1, removed 1\n")
+    expect run_command("answers list") == prints("tap\ntop\ntops\n")
+
+    write_file("late/swap.txt", "-top\n+tip\n")
+    write_file("empty.txt", "")
+    files = "late/swap.txt - empty.txt late/swap.txt"
+    expect run_command("answers apply {files}", input: "+top\n-tip\n+tip\n") == prints("""
+      late/swap.txt: added 1, removed 1
+      -: added 1, removed 0
+      empty.txt: added 0, removed 0
+      late/swap.txt: added 0, removed 1
+
+      """)
+
+    write_file("try.txt", "+zap\n-tap\n")
+    write_file("back.txt", "-zap\n+tap\n-never\n")
+    expect run_command("answers apply try.txt back.txt")
+      == prints("try.txt: added 1, removed 1\nback.txt: added 1, removed 1\n")
+
+    write_file("one.txt", "+RED HERRING\n")
+    expect run_command("answers apply one.txt") == prints("added 1, removed 0\n")
+
+    write_file("typo.txt", "+tup\ntep\n")
+    expect run_command("answers apply typo.txt empty.txt")
+      == refusal(2, "typo.txt: line 2: a change starts with + or -")
+    expect run_command("answers list") == prints("RED HERRING\ntap\ntip\ntops\n")
+  })
+}
+
+test "a file's name is printed as it was given" with scenarios {
+  with_list("", () => {
+    write_file("día 1", "+tap")
+    write_file("-last", "-top")
+    expect run_command("answers apply -- './día 1' -last")
+      == prints("./día 1: added 1, removed 0\n-last: added 0, removed 0\n")
+  })
+}
+
+test "one bad file refuses them all, even those before it" with scenarios {
+  with_list("tap", () => {
+    before = graph_file()
+    write_file("good", "+tip\n-tap\n")
+    write_file("typo", "+top\n\ntep\n")
+    (files, message) = each(
+      ("good typo", "typo: line 3: a change starts with + or -"),
+      ("good - good", "-: line 1: a word can't be empty"),
+      ("good gone", `"gone": no such file or folder`),
+      ("good answers", `"answers": it's a folder`),
+      ("- good -", "standard input (-) can be given only once"),
+      ("typo", "line 3: a change starts with + or -"),
+      ("", "too few arguments for FILE...: expected at least 1 (see --help)"),
+    )
+
+    expect run_command("answers apply {files}", input: "+\n") == refusal(2, message)
+    expect graph_file() == before
+  })
+}
+
+test "damage that only a later file meets leaves the earlier ones unapplied" with scenarios {
+  with_list("tap {long_word()}", () => {
+    // The first file's edit doesn't need this page, as the last line shows.
+    var bytes = graph_file()
+    bytes[6 * pager.page_size + 10] ^= 1
+    write_file("answers/graph", bytes)
+    write_file("first", "-tap")
+    write_file("second", "-{long_word()}")
+    expect run_command("answers apply first second")
+      == refusal(4, "the list is damaged: page 6 fails its checksum")
+    expect graph_file() == bytes
+    expect run_command("answers apply first") == prints("added 0, removed 1\n")
+  })
+}
+
+// Few words, so that files often name the same ones.
+type Word = tap | taps | top | tops
+data Round { changes: List<(Word, Bool)>, has_mark: Bool, has_cr: Bool, has_last_ending: Bool }
+type Rounds = List<Round> where 2 <= it.size <= 5
+
+fn Round.text(self) -> Text {
+  ending = if @has_cr { "\r\n" } else { "\n" }
+  lines = @changes.map(((word, is_wanted)) => "{if is_wanted { "+" } else { "-" }}{word.name}")
+  "{if @has_mark { mark } else { "" }}{lines.join(ending)}{if @has_last_ending { ending } else { "" }}"
+}
+
+test "several files do and print what each would alone, in turn" (rounds: Rounds) with scenarios {
+  with_list("", () => {
+    expect run_command("alone create") == CommandResult {}
+    var names = "", report = ""
+    for i, round in rounds {
+      write_file("round{i}", round.text())
+      names.add(" round{i}")
+      report.add("round{i}: {run_command("alone apply round{i}").stdout}")
+    }
+
+    expect run_command("answers apply{names}") == prints(report)
+    expect run_command("answers list") == run_command("alone list")
+    expect run_command("answers check") == prints("ok\n")
+  })
+}
+
 // `stats` shows whether the graph is still minimal, and `check` shows the rest of the file.
 const readers: List<Text> = ["answers list", "answers stats", "answers check"]
 
@@ -418,6 +523,14 @@ test "whatever fails, an edit in place is all or nothing" with scenarios {
     "tap top",
     () => check_all_or_nothing("answers apply -", input: "+taps\n-top\n", reads: readers),
   )
+}
+
+test "whatever fails, several files are applied all or not at all" with scenarios {
+  with_list("tap top", () => {
+    write_file("first", "+taps\n-top\n")
+    write_file("second", "+tip\n-taps\n")
+    check_all_or_nothing("answers apply first second", reads: readers)
+  })
 }
 
 test "whatever fails, an edit that grows the file is all or nothing" with scenarios {
@@ -551,6 +664,15 @@ test "two commands at once act as if one ran after the other" (
   second: Concurrent,
 ) with scenarios {
   with_list("tap top", () => check_concurrent(first.arguments, second.arguments, reads: readers))
+}
+
+test "no other command comes between two files of an apply" with scenarios {
+  with_list("tap", () => {
+    write_file("first", "+tip\n-tap\n")
+    write_file("second", "+top\n-tip\n")
+    other = each("list", "add tip", "apply second first")
+    check_concurrent("answers apply first second", "answers {other}", reads: readers)
+  })
 }
 
 test "five authors who edit at once lose nothing" with scenarios {

@@ -30,6 +30,12 @@ printf '+tip\n-tops\n' > changes
 expect 0 'added 1, removed 1' lists/answers apply changes
 expect 0 'tap\ntip\ntop' lists/answers list
 
+# A file's name is printed byte for byte, even if it isn't UTF-8.
+latin_name=$(printf 'caf\351.txt')
+printf '+tops' > "$latin_name"
+expect 0 'caf\351.txt: added 1, removed 0\nchanges: added 0, removed 1' \
+  lists/answers apply "$latin_name" changes
+
 # An argument that isn't UTF-8 is refused, and isn't taken for the letters that it's escaped as.
 for command in add remove has fill rack 'has --loose' 'fill --loose' 'rack --loose'; do
   expect 2 '' lists/answers $command "$(printf 'caf\351')"
