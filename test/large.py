@@ -1,7 +1,7 @@
 #!/usr/bin/env python3
-"""Compares the built program, $PROGRAM, with a Python set on a large list, on a very long word, and
-after edits that are really killed, and puts back pages that are out of date. It runs in an empty
-folder."""
+"""Compares the built program, $PROGRAM, with a Python set on a large list, on a very long word,
+after thousands of files of changes and after edits that are really killed, and puts back pages that
+are out of date. It runs in an empty folder."""
 import collections
 import os
 import random
@@ -87,6 +87,30 @@ def edit_from_a_search(words):
     return words
 
 
+def apply_many_files(words):
+    """Applies large files that undo each other, and then thousands of small ones."""
+    extra = sorted(random_words(200_000))
+    rounds = [dict.fromkeys(extra, "+"), dict.fromkeys(extra[1000:], "-")]
+    rounds += [{word: rng.choice("+-") for word in rng.sample(extra[:2000], 5)} for _ in range(5000)]
+    words, names, report = set(words), [], []
+    for number, signs in enumerate(rounds):
+        name = f"round{number}.txt"
+        with open(name, "w", encoding="utf-8") as file:
+            file.write("\n".join(sign + word for word, sign in signs.items()))
+        added = {word for word, sign in signs.items() if sign == "+" and word not in words}
+        removed = {word for word, sign in signs.items() if sign == "-" and word in words}
+        words |= added
+        words -= removed
+        names.append(name)
+        report.append(f"{name}: added {len(added)}, removed {len(removed)}")
+
+    assert run("apply", *names) == report
+    expect_words(words)
+    assert stat("states") == fewest_states(words)
+    assert stat("free bytes") <= stat("file bytes") // 4
+    return words
+
+
 def kill_during_commits(words):
     for delay in [0, 0.001, 0.002, 0.005, 0.02]:
         added = random_words(20_000)
@@ -146,4 +170,5 @@ def edit_a_long_word(words):
 
 
 run("create")
-edit_a_long_word(kill_during_commits(put_back_old_pages(edit_from_a_search(edit_and_search()))))
+words = put_back_old_pages(edit_from_a_search(edit_and_search()))
+edit_a_long_word(kill_during_commits(apply_many_files(words)))
