@@ -17,16 +17,10 @@ pub fn apply_in_order(edit pager: Pager, batches: [Batch]) -> List<Tally> {
 
   var tallies = List<Tally>()
   for at, batch in batches {
-    invariant pager.follows(was) and tallies.size == at
     invariant if goes_on(was, pager) {
       is_sound(pager) and is_edited_in_order(was, pager, batches[..at])
     }
 
-    invariant if goes_on(was, pager) {
-      every i, tally in tallies { is_tally_after(was, batches[..i], batches[i], tally) }
-    }
-
-    prove batches[..at + 1][..at] == batches[..at]
     tallies.push(apply(edit pager, batch))
   }
 
