@@ -133,6 +133,25 @@ test "only create makes a list, and never over another" with scenarios {
   })
 }
 
+test "a folder's name may end in /." with scenarios {
+  with_list("", () => {
+    write_file("r1.txt", "+tip\n-top\n")
+    name = each("dots/.", "./dots/./.", "answers/../dots/.", "./.", "../.")
+    expect run_command("{name} create") == CommandResult {}
+    expect run_command("{name} add tap top") == prints("added 2, removed 0\n")
+    expect run_command("{name.trim_suffix("/.")} has tap tip")
+      == CommandResult { exit_code: 1, stdout: "yes tap\nno tip\n" }
+    expect run_command("{name} apply r1.txt") == prints("added 1, removed 1\n")
+
+    again = run_command("{name} create")
+    expect again.exit_code == 3 and again.stdout == "" and again.stderr.contains("already exists")
+    expect run_command("{name} list") == prints("tap\ntip\n")
+    expect run_command("{name} check") == prints("ok\n")
+    expect run_command("missing/. has tap")
+      == refusal(3, "there's no list there, and only `create` makes one")
+  })
+}
+
 test "a new list isn't made beside another's journal" with scenarios {
   with_list("", () => {
     write_file("other/journal", first_journal)
