@@ -702,7 +702,10 @@ test "five authors who edit at once lose nothing" with scenarios {
 
       // A simulation may pause the others for seconds, and a command says so once it has waited
       // ten.
-      expect result.stderr.lines().all(line => line.starts_with("waiting for the lock on answers/"))
+      for line in result.stderr.lines() {
+        expect line.cut(':').0 is "waiting for the lock on answers"
+          | "waiting for the lock on answers/graph"
+      }
     }
 
     expect run_command("answers list") == prints("tap\ntap0\ntap1\ntap2\ntap3\ntap4\n")

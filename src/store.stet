@@ -14,8 +14,7 @@ fn journal_path(folder: Path) -> Path { "{folder}/journal" }
 
 // Makes the folder if it's missing. Fails if there's a list in it already.
 pub fn create(folder: Path, take pager: Pager) {
-  io.make_folders(folder)
-  _lock = io.lock("{folder}/")
+  _lock = io.Folder.open_or_create(folder).lock()
   if io.exists(journal_path(folder)) { fail io.error(journal_path(folder), :exists) }
   io.save_new(graph_path(folder), pager.into_bytes())
 }
@@ -27,8 +26,8 @@ pub fn read<T: Owned, E>(folder: Path, f: fn(edit Pager) -> T fails E) -> T {
   claim never uses Stdout
 
   // Even a reader takes the exclusive lock before it writes.
-  claim before journal.roll_back(_, _) { io.lock(shared: false) returned _ }
-  claim before journal.commit(_, _, _) { io.lock(shared: false) returned _ }
+  claim before journal.roll_back(_, _) { io.Folder.lock(shared: false) returned _ }
+  claim before journal.commit(_, _, _) { io.Folder.lock(shared: false) returned _ }
 
   var lock = lock_list(folder, shared: true)
   if io.exists(journal_path(folder)) or needs_upgrade(folder) {
@@ -52,8 +51,8 @@ pub fn update<T: Owned, E>(
 ) -> T {
   claim never uses Stdin
   claim never uses Stdout
-  claim before journal.roll_back(_, _) { io.lock(shared: false) returned _ }
-  claim before journal.commit(_, _, _) { io.lock(shared: false) returned _ }
+  claim before journal.roll_back(_, _) { io.Folder.lock(shared: false) returned _ }
+  claim before journal.commit(_, _, _) { io.Folder.lock(shared: false) returned _ }
   claim before Pager.open(_, _, _) { recover(folder) returned _ }
   claim if succeeds { journal.commit never failed }
 
@@ -89,7 +88,8 @@ fn lock_list(folder: Path, shared: Bool) -> io.Lock {
   // file while it waits, and an edit that's waiting holds new readers back there.
   gate = if shared { io.open(graph_path(folder)) } else { open_to_write(folder) }
   gate.lock(shared: shared)
-  io.lock("{folder}/", shared: shared)
+  opened = if shared { io.Folder.open_to_read(folder) } else { io.Folder.open_to_edit(folder) }
+  opened.lock(shared: shared)
 }
 
 // The caller holds the exclusive lock, so any journal is from a commit that has stopped.
