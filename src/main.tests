@@ -6,7 +6,7 @@ import server/scenarios {
 }
 
 // Runs the scene on a machine where the list `answers` has these words.
-fn with_list(words: Str, scene: fn()) {
+pub fn with_list(words: Str, scene: fn()) {
   scenarios.run(main, autostart: false, () => {
     expect run_command("answers create") == CommandResult {}
     expect run_command("answers add -f -", input: words.replace(" ", "\n")).exit_code == 0
@@ -14,9 +14,9 @@ fn with_list(words: Str, scene: fn()) {
   })
 }
 
-fn prints(stdout: Str) -> CommandResult { CommandResult { stdout } }
+pub fn prints(stdout: Str) -> CommandResult { CommandResult { stdout } }
 
-fn refusal(exit_code: u8, message: Str) -> CommandResult {
+pub fn refusal(exit_code: u8, message: Str) -> CommandResult {
   CommandResult { exit_code, stderr: "wordgraph: {message}\n" }
 }
 
@@ -569,7 +569,7 @@ test "whatever fails, a new list is whole or missing" with scenarios {
 }
 
 // The first release wrote this file, which has "café", "tap" and "top", and no sum pages.
-const first_format: [u8] = embed "golden/first_format.graph"
+pub const first_format: [u8] = embed "golden/first_format.graph"
 
 fn with_first_format(scene: fn()) {
   with_list("", () => {
@@ -631,9 +631,9 @@ test "two commands at once upgrade a list once" with scenarios {
 }
 
 // Earlier builds wrote these, as they added "tip" to "café", "tap" and "top".
-const second_format: [u8] = embed "golden/second_format.graph"
+pub const second_format: [u8] = embed "golden/second_format.graph"
 const first_journal: [u8] = embed "golden/first_format.journal"
-const second_journal: [u8] = embed "golden/second_format.journal"
+pub const second_journal: [u8] = embed "golden/second_format.journal"
 
 test "a list that an earlier build wrote is read as it is, and can be edited" with scenarios {
   with_list("", () => {

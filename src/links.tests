@@ -1,0 +1,66 @@
+// These tests run the real main on lists that have more than one name.
+import file_details
+import io
+import server/scenarios { CommandResult, main_host, read_file_bytes, run_command, write_file }
+import ./main { first_format, prints, refusal, second_format, second_journal, with_list }
+
+// This is `cp -al`.
+fn snapshot(from: Path, to: Path) {
+  main_host().run_function(() => {
+    io.make_folders(to)
+    for name in io.list_names(from) { file_details.make_hard_link("{from}/{name}", "{to}/{name}") }
+  })
+}
+
+fn symlink(target: Path, at: Path) {
+  main_host().run_function(() => file_details.make_symlink(target, at))
+}
+
+const second_name = "the graph file has a second name (a hard link), so it can't be edited. "
+  + "To make it a real copy, run `cp -p graph graph.new && mv graph.new graph` in the list's folder"
+
+const symbolic_link = "the graph file is a symbolic link. "
+  + "Link to the list's folder instead, or put a real copy in the link's place"
+
+const edits: List<Text> = ["add tip", "add tap", "remove tap", "apply -", "compact"]
+
+test "a list whose graph file has a second name can be read, and not edited" with scenarios {
+  with_list("tap top", () => {
+    snapshot("answers", "bob")
+    before = read_file_bytes("answers/graph")
+    name = each("answers", "bob")
+    expect run_command("{name} {each(edits)}", input: "-tap") == refusal(3, second_name)
+    expect run_command("{name} list") == prints("tap\ntop\n")
+    expect run_command("{name} check") == prints("ok\n")
+    expect read_file_bytes("answers/graph") == before
+  })
+}
+
+test "a stopped edit is undone, even if the graph file has a second name" with scenarios {
+  with_list("", () => {
+    write_file("answers/graph", second_format)
+    write_file("answers/journal", second_journal)
+    snapshot("answers", "bob")
+    for name in ["bob", "answers"] {
+      expect run_command("{name} list") == prints("café\ntap\ntop\n")
+      expect read_file_bytes("{name}/journal") is none
+    }
+  })
+}
+
+test "every command refuses a graph file that's a symbolic link" with scenarios {
+  with_list("", () => {
+    expect run_command("outer/inner create") == CommandResult {}
+    symlink(each<Path>("inner/graph", "../answers/graph", "missing"), at: "outer/graph")
+    command = each(edits + ["create", "has tap", "list", "rack tap", "stats", "check"])
+    expect run_command("outer {command}") == refusal(3, symbolic_link)
+  })
+}
+
+test "a link to a list's folder works" with scenarios {
+  with_list("tap", () => {
+    symlink("answers", at: "current")
+    expect run_command("{each("current", "current/.")} add top") == prints("added 1, removed 0\n")
+    expect run_command("answers list") == prints("tap\ntop\n")
+  })
+}
