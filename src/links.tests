@@ -1,7 +1,9 @@
 // These tests run the real main on lists that have more than one name.
 import file_details
 import io
-import server/scenarios { CommandResult, main_host, read_file_bytes, run_command, write_file }
+import server/scenarios {
+  CommandResult, check_concurrent, main_host, read_file_bytes, run_command, write_file,
+}
 import ./main { first_format, prints, refusal, second_format, second_journal, with_list }
 
 // This is `cp -al`.
@@ -62,5 +64,38 @@ test "a link to a list's folder works" with scenarios {
     symlink("answers", at: "current")
     expect run_command("{each("current", "current/.")} add top") == prints("added 1, removed 0\n")
     expect run_command("answers list") == prints("tap\ntop\n")
+  })
+}
+
+// The ways for `ann` to lead to the graph file of `ann/bob`.
+type Alias = hard_link | symbolic_link | link_through_link
+
+fn with_alias(alias: Alias, graph: [u8], scene: fn()) {
+  with_list("", () => {
+    write_file("ann/bob/graph", graph)
+    symlink("bob", at: "ann/current")
+    match alias {
+      :hard_link => snapshot("ann/bob", "ann")
+      :symbolic_link => symlink("bob/graph", at: "ann/graph")
+      :link_through_link => symlink("current/graph", at: "ann/graph")
+    }
+
+    scene()
+  })
+}
+
+test "no command changes the list in another folder" with scenarios {
+  graph = each(first_format, second_format)
+  with_alias(each(Alias.all), graph, () => {
+    _ = run_command("ann {each(edits + ["create", "list", "check"])}", input: "-tap")
+    expect read_file_bytes("ann/bob/graph") == copy graph
+    expect run_command("ann/bob has café tap top") == prints("yes café\nyes tap\nyes top\n")
+  })
+}
+
+test "two edits at once act as if one ran first, however each names the list" with scenarios {
+  with_alias(each(Alias.all), second_format, () => {
+    (first, second) = each(("ann", "ann/bob"), ("ann/current", "ann/bob/."))
+    check_concurrent("{first} add one", "{second} add two", reads: ["ann list", "ann/bob list"])
   })
 }
