@@ -14,6 +14,7 @@ None.
 8. Two words share a line of `clashes` exactly when they have the same key and it isn't empty.
 9. After a successful `apply`, a word is there or not as the last file that names it says.
 10. Each file's line has the numbers that applying it alone, after the files before it, would have printed.
+11. An edit that's reported as done is never undone by another that ran at the same time, however each one named the list.
 
 ## Other rules
 - A word is kept byte for byte, even with spaces at its ends, so `CAFE`, `cafe` and `café` are three words, and edits refuse `--loose`. It can't be empty, and has no longest length. One that starts with `-` goes after `--`.
@@ -40,6 +41,8 @@ None.
 - Freed space is used again. An edit that leaves over a quarter of the file free also packs it, and needs disk room for a copy of the file meanwhile.
 - An edit waits for commands that are reading the list, but not for their output to be taken. So a search finds all its words before it prints any. A reader that comes later waits for the edit. A command that has waited 10 s says so on standard error, and goes on waiting.
 - The file `journal` in a list's folder is part of the list, so copy the whole folder and never delete that file. A journal that's damaged, or is from another graph file, is refused. A journal that an older build left is still used, but an older build refuses this one's.
+- An edit or `compact` of a list whose graph file has a second name (a hard link) is refused with 3, even if it would change nothing. Reading it and undoing a stopped edit still work. If it's in the first format, each reader checks it in full, and doesn't pack it.
+- Every command refuses a graph file that's a symbolic link, with 3. A list may be named by a link to its folder, or by a name that ends in `/.`.
 - The journal has pages of the list, and gets a new file's usual permissions. So it's the folder's permissions that keep a list private, and not the graph file's alone.
 - An edit needs permission to write, even if it changes nothing. So does recovery, even in a command that only reads.
 - A page from another commit than the rest of the file is damage. A command reports damage only in the pages that it needs, and `check` needs them all. A whole file that's put back, as from a backup, is the list that it was then.

@@ -13,7 +13,7 @@ import ./pager { Damaged, Image, Pager, TooLarge, page_size }
 import ./pattern { Pattern }
 import ./rack { Rack }
 import ./search { Everything, Filter }
-import ./store { NoList }
+import ./store { Refusal }
 import ./words
 
 // Keeps a word list in the folder LIST, as a graph that shares beginnings and endings.
@@ -256,7 +256,7 @@ fn main() -> u8 {
     return match e {
       BadInput(bad) => report(:bad_input, bad.message)
       io.Error(error) => report(:file_failed, "{error}")
-      NoList(_) => report(:file_failed, "there's no list there, and only `create` makes one")
+      Refusal(refusal) => report(:file_failed, refusal.message)
       TooLarge(_) => report(:file_failed, "the graph would be larger than 16 GiB")
       Damaged(damage) => report(:damaged, "the list is damaged: {damage.problem}")
     }

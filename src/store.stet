@@ -1,12 +1,21 @@
 // A word list's folder, which holds the graph file and, during a commit, its journal. Commands
 // take turns by locking the folder.
+import file_details
 import io
 import ./audit
 import ./compaction
 import ./journal
 import ./pager { Image, Pager, is_first_format, read_page }
 
-pub data NoList {}
+pub table Refusal | message: Str {
+  no_list         | "there's no list there, and only `create` makes one"
+  symbolic_link
+    | "the graph file is a symbolic link. "
+      + "Link to the list's folder instead, or put a real copy in the link's place"
+  second_name
+    | "the graph file has a second name (a hard link), so it can't be edited. "
+      + "To make it a real copy, run `cp -p graph graph.new && mv graph.new graph` in the list's folder"
+}
 
 fn graph_path(folder: Path) -> Path { "{folder}/graph" }
 
@@ -15,6 +24,7 @@ fn journal_path(folder: Path) -> Path { "{folder}/journal" }
 // Makes the folder if it's missing. Fails if there's a list in it already.
 pub fn create(folder: Path, take pager: Pager) {
   _lock = io.Folder.open_or_create(folder).lock()
+  check_not_a_link(folder)
   if io.exists(journal_path(folder)) { fail io.error(journal_path(folder), :exists) }
   io.save_new(graph_path(folder), pager.into_bytes())
 }
@@ -34,7 +44,7 @@ pub fn read<T: Owned, E>(folder: Path, f: fn(edit Pager) -> T fails E) -> T {
     _ = take lock
     lock = lock_list(folder, shared: false)
     recover(folder)
-    upgrade(folder)
+    upgrade(folder) catch Refusal.second_name {}  // It has passed its check, so it can be read.
   }
 
   var pager = Pager.open(io.open(graph_path(folder)))
@@ -63,6 +73,7 @@ pub fn update<T: Owned, E>(
   }
 
   _lock = lock_list(folder, shared: false)
+  check_one_name(folder)
   recover(folder)
   upgrade(folder)
 
@@ -82,7 +93,8 @@ pub fn update<T: Owned, E>(
 // A `create` that was stopped may leave an empty folder, which is no more a list than a missing
 // one.
 fn lock_list(folder: Path, shared: Bool) -> io.Lock {
-  if not io.exists(graph_path(folder)) { fail NoList {} }
+  if not io.exists(graph_path(folder)) { fail Refusal.no_list }
+  check_not_a_link(folder)
 
   // Readers that overlap would keep the folder from an edit for good. So a command locks the graph
   // file while it waits, and an edit that's waiting holds new readers back there.
@@ -90,6 +102,15 @@ fn lock_list(folder: Path, shared: Bool) -> io.Lock {
   gate.lock(shared: shared)
   opened = if shared { io.Folder.open_to_read(folder) } else { io.Folder.open_to_edit(folder) }
   opened.lock(shared: shared)
+}
+
+// A graph file that's in two folders would have two locks and two journals.
+fn check_not_a_link(folder: Path) {
+  if io.stat_no_follow(graph_path(folder))?.kind is some(:link) { fail Refusal.symbolic_link }
+}
+
+fn check_one_name(folder: Path) {
+  if file_details.metadata_of(io.open(graph_path(folder))).links > 1 { fail Refusal.second_name }
 }
 
 // The caller holds the exclusive lock, so any journal is from a commit that has stopped.
@@ -111,6 +132,7 @@ fn upgrade(folder: Path) {
   if not needs_upgrade(folder) { return }
   var pager = Pager.open(io.open(graph_path(folder)))
   audit.check(edit pager)
+  check_one_name(folder)
   compaction.compact(edit pager)
   journal.commit(journal_path(folder), open_to_write(folder), pager)
 }
