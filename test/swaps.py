@@ -1,0 +1,77 @@
+#!/usr/bin/env python3
+"""Replaces a list with real commands while the built program, $PROGRAM, adds a million words to it.
+It runs in an empty folder."""
+import fcntl
+import os
+import random
+import signal
+import subprocess
+import time
+
+PROGRAM = os.environ["PROGRAM"]
+rng = random.Random(1)
+
+
+def run(*arguments):
+    return subprocess.run([PROGRAM, *arguments], stdout=subprocess.PIPE, text=True).stdout
+
+
+def shell(command):
+    subprocess.run(["sh", "-ec", command], check=True)
+
+
+def is_locked(folder):
+    handle = os.open(folder, os.O_RDONLY)
+    try:
+        fcntl.flock(handle, fcntl.LOCK_SH | fcntl.LOCK_NB)
+        return False
+    except BlockingIOError:
+        return True
+    finally:
+        os.close(handle)
+
+
+def during_an_edit(name, command):
+    """Runs the command once an edit is under way, and returns the edit's exit code and streams."""
+    with subprocess.Popen(
+        [PROGRAM, name, "add", "--from", "big.txt"], stdout=subprocess.PIPE, stderr=subprocess.PIPE, text=True
+    ) as edit:
+        while edit.poll() is None and not is_locked(name):
+            time.sleep(0.01)
+        time.sleep(0.2)
+        edit.send_signal(signal.SIGSTOP)
+        try:
+            shell(command)
+        finally:
+            edit.send_signal(signal.SIGCONT)
+        stdout, stderr = edit.communicate()
+    return edit.returncode, stdout, stderr
+
+
+def start_again():
+    shell("rm -rf v1 v2 old current; ln -s v1 current")
+    for name, word in [("v1", "old"), ("v2", "precious")]:
+        run(name, "create")
+        run(name, "add", word)
+
+
+def swap_lists():
+    for command, old_list in [
+        ("ln -sfn v2 current", "v1"),
+        ("mv v1 old; mv v2 v1", "old"),
+        ("mkdir old; mv v1/graph old; mv v2/graph v1", "old"),
+        ("cp v2/graph v1/graph", None),
+        ("touch -r v1/graph v2/graph; cp -p v2/graph v1/graph", None),
+        ("rm -r v1; cp -r v2 v1", None),
+    ]:
+        start_again()
+        code, stdout, stderr = during_an_edit("current", command)
+        assert run("current", "has", "old", "precious") == "no old\nyes precious\n", command
+        assert (code, stdout) == (3, "") and "replaced" in stderr, (command, code, stdout, stderr)
+        assert run("current", "list") == "precious\n" and run("current", "check") == "ok\n", command
+        assert old_list is None or run(old_list, "list") == "old\n", command
+
+
+with open("big.txt", "w") as file:
+    file.writelines(rng.randbytes(6).hex() + "\n" for _ in range(1_000_000))
+swap_lists()
