@@ -1,0 +1,135 @@
+// These tests replace a list while the real main is using it.
+import file_details
+import io
+import sim
+import server/scenarios { CommandResult, main_host, read_file_bytes, run_command, write_file }
+import ./main { first_format, prints, refusal, second_format, second_journal, with_list }
+
+const replaced = "the list was replaced while this command was using it, so nothing was changed"
+
+// The ways to put the list `new` in the place of `current`, which is a link to `answers`.
+table Swap    | old_list: Str | new_list: Str {
+  link        | "answers"     | "new"
+  folder      | "old"         | "answers"
+  moved_file  | "old"         | "answers"
+  copied_file | ""            | "answers"
+}
+
+fn Swap.make(self) {
+  main_host().run_function(() => match self {
+    :link => {
+      file_details.make_symlink("new", at: "next")
+      io.rename("next", "current")
+    }
+    :folder => {
+      io.rename("answers", "old")
+      io.rename("new", "answers")
+    }
+    :moved_file => {
+      io.make_folders("old")
+      io.rename("answers/graph", "old/graph")
+      io.rename("new/graph", "answers/graph")
+    }
+    :copied_file => {
+      file = io.open_to_write("answers/graph")
+      file.resize(0)
+      file.write_at(0, io.read("new/graph"))
+    }
+  })
+}
+
+const most_operations = 150
+
+// Runs the command, and calls `f` just before this one of its file operations. Returns none if it
+// doesn't have that many.
+pub fn interrupt<T>(command: Str, operation: Int, f: concurrent fn() -> T) -> (CommandResult, T)? {
+  (result, found) = sim.pause_at_file_operation(operation, 1m, () => run_command(command), _ => f())
+  if operation == most_operations { expect found is none }  // So no operation was left out.
+  (result, try found)
+}
+
+// Each way for a command to write to a list of "café", "tap" and "top".
+table Writer       | command: Str | output: Str            | new_words: Str {
+  add              | "add zip"    | "added 1, removed 0\n" | "zip\n"
+  no_change        | "remove zip" | "added 0, removed 0\n" | ""
+  compact          | "compact"    | ""                     | ""
+  upgrade          | "check"      | "ok\n"                 | ""
+  upgrade_and_add  | "add zip"    | "added 1, removed 0\n" | "zip\n"
+  recovery         | "check"      | "ok\n"                 | ""
+  recovery_and_add | "add zip"    | "added 1, removed 0\n" | "zip\n"
+}
+
+const old_words = "café\ntap\ntop\n"
+
+fn with_two_lists(writer: Writer, scene: fn()) {
+  with_list("café tap top", () => {
+    if writer is :upgrade | :upgrade_and_add { write_file("answers/graph", first_format) }
+    if writer is :recovery | :recovery_and_add {
+      write_file("answers/graph", second_format)
+      write_file("answers/journal", second_journal)
+    }
+
+    expect run_command("new create") == CommandResult {}
+    expect run_command("new add precious").exit_code == 0
+    main_host().run_function(() => file_details.make_symlink("answers", at: "current"))
+    scene()
+  })
+}
+
+fn graph_of(list: Str) -> List<u8>? { read_file_bytes("{list}/graph") }
+
+test "whenever a list is replaced, a command changes one whole list or neither" with scenarios {
+  (writer, swap) = (each(Writer.all), each(Swap.all))
+  with_two_lists(writer, () => {
+    (old_graph, new_graph) = (graph_of("answers"), graph_of("new"))
+    (result, (had_journal, had_written)) = interrupt(
+      "current {writer.command}",
+      each(1..=most_operations),
+      () => {
+        progress =
+          (read_file_bytes("answers/journal") is not none, graph_of("answers") != old_graph)
+        swap.make()
+        progress
+      },
+    ) else return
+
+    // README.md gives this limit.
+    if had_journal and swap is :copied_file { return }
+
+    // A stopped edit's journal was left beside the new file before the command had its turn.
+    if result == refusal(4, "the list is damaged: its journal is from another graph file") {
+      expect writer is :recovery | :recovery_and_add and swap is :moved_file and not had_written
+      expect graph_of(swap.new_list) == new_graph
+      return
+    }
+
+    is_done = result == prints(writer.output)
+    expect is_done or result == refusal(3, replaced)
+    went_to_new = graph_of(swap.new_list) != new_graph
+    if went_to_new { expect is_done and not had_written }
+    expect run_command("current list")
+      == prints("precious\n{if went_to_new { writer.new_words } else { "" }}")
+    expect run_command("current check") == prints("ok\n")
+
+    if swap is :copied_file { return }
+    if not had_journal and not had_written { expect graph_of(swap.old_list) == old_graph }
+    expect run_command("{swap.old_list} list")
+      == prints("{old_words}{if is_done and not went_to_new { writer.new_words } else { "" }}")
+    expect run_command("{swap.old_list} check") == prints("ok\n")
+  })
+}
+
+test "whenever its folder is replaced, create makes one list or none" with scenarios {
+  with_two_lists(:add, () => {
+    main_host().run_function(() => io.remove("answers/graph"))
+    new_graph = graph_of("new")
+    swap = each(Swap.link, Swap.folder)
+    (result, _) =
+      interrupt("current create", each(1..=most_operations), () => swap.make()) else return
+    expect result == CommandResult {}
+      or result == refusal(3, replaced)
+      or result == refusal(3, `"current/graph": it already exists`)
+    expect graph_of(swap.new_list) == new_graph
+    expect (graph_of(swap.old_list) is none) == (result.exit_code == 3)
+  })
+}
