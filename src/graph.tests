@@ -3,6 +3,7 @@ import random
 import system { FakeDisk }
 import ./audit
 import ./journal
+import ./turn { Turn }
 import ./model { Spelling, fewest_states, spell }
 import ./slots
 
@@ -154,7 +155,8 @@ test "edits to a file of many pages, through a cache of one" {
 
     var pager = Pager.open(io.open("graph"), cache_pages: 1)
     apply_to_both(edit pager, edit words, changes)
-    journal.commit("journal", io.open_to_write("graph"), pager)
+    var turn = Turn.wait(".", shared: false)
+    journal.commit(edit turn, pager)
   }
 
   var saved = Pager.open(io.open("graph"), cache_pages: 1)

@@ -5,6 +5,9 @@
 import crc
 import io
 import ./pager { Damaged, Pager, is_intact, page_size, read_page, usable_size }
+import ./turn { Turn }
+
+pub const journal_name = "journal"
 
 // A journal is a head, then a page number and that page's old bytes for each entry, starting with
 // the header's, and then a checksum of all that. The head has the magic, the file's page count
@@ -20,22 +23,43 @@ const new_header_sum_at = 16
 const head_size = 20
 const entry_size = 4 + page_size
 
-// `file` is the pager's own file, opened for writing. After a failure, call `roll_back`.
-pub fn commit(journal: Path, file: io.File, take pager: Pager) {
+// The pager has the turn's own file. After a failure, call `roll_back` if there's a journal.
+pub fn commit(edit turn: Turn, take pager: Pager) {
   // The file isn't touched until the journal is safe.
-  claim before io.File.write_at(_, _, _) { save(journal: journal) returned _ }
-  claim before io.File.resize(_, _) { save(journal: journal) returned _ }
+  claim before io.File.write_at(_, _, _) { save returned _ }
+  claim before io.File.resize(_, _) { save returned _ }
+
+  // Nor until the list is known to be in its place. It's written only through what the turn has
+  // open, and never by a path, which could lead to another list by now.
+  claim before io.File.write_at(_, _, _) { is_in_place() }
+  claim before io.File.resize(_, _) { is_in_place() }
+  claim never uses files except [
+    files.read,
+    io.File.write_at,
+    io.File.resize,
+    io.File.sync,
+    io.Folder.save_with,
+    io.Folder.remove,
+  ]
 
   // And that journal is for the pages that have changed.
-  claim before save(_, _, _, saved) {
+  claim before save(_, _, saved) {
     any Pager.seal returned changed { saved == changed }
   }
 
-  // The journal stays until all the writes are safe, and only then is the commit reported.
-  claim before io.remove(_, _) { io.File.sync returned _ }
+  // Once the file is touched, the journal stays until all the writes are safe, and only then is the
+  // commit reported.
+  claim before io.Folder.remove(_, _, _) {
+    io.File.sync returned _ or (io.File.resize never called and io.File.write_at never called)
+  }
+
+  claim before io.File.write_at(_, _, _) { io.Folder.remove never called }
+  claim before io.File.resize(_, _) { io.Folder.remove never called }
   claim before io.File.write_at(_, _, _) { io.File.sync never called }
   claim before io.File.resize(_, _) { io.File.sync never called }
-  claim if succeeds { io.remove(journal, true) returned _ }
+  claim if succeeds {
+    io.File.sync returned _ and io.Folder.remove(_, journal_name, true) returned _
+  }
 
   // Each changed page is written in its place before that.
   claim before io.File.sync(_) {
@@ -44,24 +68,39 @@ pub fn commit(journal: Path, file: io.File, take pager: Pager) {
     }
   }
 
+  turn.check_in_place()
   changed = pager.seal()
-  save(journal, file, pager, changed)
-  file.resize(pager.page_count() * page_size)
+  save(turn, pager, changed)
+
+  // Saving a large journal takes long enough for the list to be replaced.
+  turn.check_in_place() catch e {
+    turn.folder.remove(journal_name)
+    fail e
+  }
+
+  turn.file.resize(pager.page_count() * page_size)
   for done, number in changed {
     invariant every earlier in changed[..done] {
       io.File.write_at(at: earlier * page_size) returned _
     }
 
-    file.write_at(number * page_size, pager.sealed_page(number))
+    turn.file.write_at(number * page_size, pager.sealed_page(number))
   }
 
-  file.sync()
-  io.remove(journal)
+  turn.sync()
+  turn.folder.remove(journal_name)
+}
+
+spec fn is_in_place() -> Bool {
+  after save returned _ { Turn.check_in_place returned _ }
 }
 
 // Saves every page that the commit will overwrite or cut off.
-fn save(journal: Path, file: io.File, pager: Pager, changed: [Size]) {
-  claim if succeeds { io.save_with(journal, true, _) returned _ }
+fn save(turn: Turn, pager: Pager, changed: [Size]) {
+  claim if succeeds {
+    io.Folder.save_with(path: journal_name, durable: true) returned _
+  }
+
   claim if succeeds {
     any pages_at_risk(_, asked) returned numbers {
       asked == changed and every number in numbers { entry_for(number: number) returned _ }
@@ -74,7 +113,7 @@ fn save(journal: Path, file: io.File, pager: Pager, changed: [Size]) {
   head.extend(pager.sealed_page(0)[usable_size..])
 
   numbers = pages_at_risk(pager, changed)
-  io.save_with(journal, add => write_out(head, file, numbers, add))
+  turn.folder.save_with(journal_name, add => write_out(head, turn.file, numbers, add))
 }
 
 fn write_out(head: [u8], file: io.File, numbers: [Size], add: fn([u8]) fails io.Error) {
@@ -108,38 +147,50 @@ fn entry_for(file: io.File, number: Size) -> List<u8> {
 }
 
 // Undoes the commit that left this journal. If it's stopped, it can be run again.
-pub fn roll_back(journal: Path, file: io.File) {
-  claim before io.remove(_, _) { io.File.sync returned _ }
+pub fn roll_back(edit turn: Turn) {
+  claim before io.Folder.remove(_, _, _) { io.File.sync returned _ }
   claim before io.File.write_at(_, _, _) { io.File.sync never called }
   claim before io.File.resize(_, _) { io.File.sync never called }
 
-  // The file isn't touched until the journal is known to be whole, this file's and safe.
-  claim before io.File.resize(_, _) { is_usable(journal) }
-  claim before io.File.write_at(_, _, _) { is_usable(journal) }
+  claim never uses files except [
+    files.read,
+    io.File.write_at,
+    io.File.resize,
+    io.File.sync,
+    io.Folder.sync,
+    io.Folder.remove,
+  ]
 
-  bytes = io.read(journal)
+  // The file isn't touched until the journal is known to be whole, this file's and safe.
+  claim before io.File.resize(_, _) { is_usable() }
+  claim before io.File.write_at(_, _, _) { is_usable() }
+
+  bytes = turn.folder.read(journal_name)
   if not is_whole(bytes) { fail Damaged { problem: "its journal fails its checksum" } }
-  if not belongs_to(bytes, read_page(file, 0)) {
+  if not belongs_to(bytes, read_page(turn.file, 0)) {
     fail Damaged { problem: "its journal is from another graph file" }
   }
 
   // Whoever saved the journal may have been killed before its name was safe.
-  io.sync_parent(journal)
+  turn.folder.sync()
+
+  // If just the graph file was moved away, this goes on, or its journal would stay beside another.
+  turn.check_folder_and_contents()
 
   // After a failed sync, a block that was new can't be mended by writing it again, so cut off
   // every block that the commit or an earlier try at this could have added.
   kept_count = min(bytes.load_le32(old_count_at), bytes.load_le32(new_count_at))
-  file.resize(Int(kept_count) * page_size)
+  turn.file.resize(Int(kept_count) * page_size)
   for entry in bytes[head_size..bytes.size - 4].chunks(entry_size) {
-    file.write_at(Int(entry.load_le32(0)) * page_size, entry[4..])
+    turn.file.write_at(Int(entry.load_le32(0)) * page_size, entry[4..])
   }
 
-  file.sync()
-  io.remove(journal)
+  turn.sync()
+  turn.folder.remove(journal_name)
 }
 
-spec fn is_usable(journal: Path) -> Bool {
-  is_whole returned true and belongs_to returned true and io.sync_parent(journal) returned _
+spec fn is_usable() -> Bool {
+  is_whole returned true and belongs_to returned true and io.Folder.sync(path: "") returned _
 }
 
 // A journal gets its name only once it's complete, so no crash leaves one that fails this.

@@ -11,17 +11,23 @@ fn pages_filled_with(value: u8, count: Size) -> List<u8> {
   pager.into_bytes()
 }
 
+fn commit_to_file(take pager: Pager) {
+  var turn = Turn.wait(".", shared: false)
+  commit(edit turn, pager)
+}
+
 // Changes one of three pages, and adds a fourth.
 fn change_file() {
   var pager = Pager.open(io.open("graph"))
   pager.write(3 * page_size, [2; usable_size])
   pager.write(pager.add_page() * page_size, [2; usable_size])
-  commit("journal", io.open_to_write("graph", create: false), pager)
+  commit_to_file(pager)
 }
 
 fn recover() {
   if io.exists("journal") {
-    roll_back("journal", io.open_to_write("graph", create: false))
+    var turn = Turn.wait(".", shared: false)
+    roll_back(edit turn)
   }
 }
 
@@ -130,8 +136,8 @@ fn fail_to_rewrite(page_count: Size) {
   var pager = Pager.open(io.open("graph"))
   pager.clear()
   for _ in 0..page_count { pager.write(pager.add_page() * page_size, [2; usable_size]) }
-  Disk.syncs_before_failure = 3  // Saving a journal this large takes three.
-  expect commit("journal", io.open_to_write("graph"), pager) fails io.Error { path: "graph", .. }
+  Disk.syncs_before_failure = 2  // These are for the journal's bytes and its name.
+  expect commit_to_file(pager) fails io.Error { path: "graph", .. }
   Disk.syncs_before_failure = none
 }
 

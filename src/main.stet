@@ -13,7 +13,8 @@ import ./pager { Damaged, Image, Pager, TooLarge, page_size }
 import ./pattern { Pattern }
 import ./rack { Rack }
 import ./search { Everything, Filter }
-import ./store { Refusal }
+import ./store
+import ./turn { Refusal }
 import ./words
 
 // Keeps a word list in the folder LIST, as a graph that shares beginnings and endings.
@@ -125,7 +126,7 @@ fn edit_list(list: Path, batches: [Batch], labels: [Text] = [""], image: Image =
   require labels.size == batches.size
 
   // What's committed is the list that was opened, with just the batches' changes, and it's minimal.
-  claim before journal.commit(_, _, edited) {
+  claim before journal.commit(_, edited) {
     every Pager.open returned opened {
       if graph.goes_on(opened, edited) { is_right_edit(opened, edited, batches) }
     }

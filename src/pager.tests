@@ -1,5 +1,6 @@
 import system { FakeDisk }
 import ./journal
+import ./turn { Turn }
 
 with Fs, Disk, FileInfo, FileControl = FakeDisk.new()
 
@@ -53,7 +54,8 @@ test "a page in the wrong place is reported" {
 fn change_page(before: [u8], number: Size) -> List<u8> {
   var pager = pager_on(before)
   pager.set32(number * page_size, 77)
-  journal.commit("journal", io.open_to_write("graph"), pager)
+  var turn = Turn.wait(".", shared: false)
+  journal.commit(edit turn, pager)
   io.read("graph")
 }
 

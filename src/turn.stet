@@ -1,0 +1,112 @@
+// One command's turn at a list. It keeps the folder and the graph file open, so that whatever is
+// later put in their place can't be mistaken for them.
+import file_details
+import io
+import ./pager { page_size }
+
+pub table Refusal | message: Str {
+  no_list         | "there's no list there, and only `create` makes one"
+  replaced        | "the list was replaced while this command was using it, so nothing was changed"
+  symbolic_link
+    | "the graph file is a symbolic link. "
+      + "Link to the list's folder instead, or put a real copy in the link's place"
+  second_name
+    | "the graph file has a second name (a hard link), so it can't be edited. "
+      + "To make it a real copy, run `cp -p graph graph.new && mv graph.new graph` in the list's folder"
+}
+
+pub const graph_name = "graph"
+
+// This changes when another file is copied over the graph file. Such a copy may have the same size
+// and time, but the header has checksums that cover every page.
+type Stamp { stat: io.Stat, header: List<u8>? }
+
+fn Stamp.of(file: io.File) -> Stamp {
+  Stamp { stat: file.stat(), header: file.read_exact(0, page_size) }
+}
+
+pub type Turn {
+  path: Path,
+  pub readonly folder: io.Folder,
+  pub readonly file: io.File,
+  _lock: io.Lock,
+  stamp: Stamp,
+}
+
+// Waits for a turn at the list that's at this path. Shared turns may overlap, and can only read.
+pub fn Turn.wait(path: Path, shared: Bool) -> Turn {
+  claim if succeeds { io.Folder.lock(shared: shared) returned _ }
+
+  loop {
+    (folder, file) = open_list(path, shared)
+
+    // Readers that overlap would keep the folder from an edit for good. So a command locks the
+    // graph file while it waits, and an edit that's waiting holds new readers back there.
+    file.lock(shared: shared)
+    lock = folder.lock(shared: shared)
+    file.unlock()
+
+    stamp = Stamp.of(file)
+    turn = Turn { path, folder, file, _lock: lock, stamp }
+    if leads_to(path, turn.folder) and turn.has_its_file() { return turn }
+  }
+}
+
+// A `create` that was stopped may leave an empty folder, which is no more a list than a missing
+// one.
+fn open_list(path: Path, shared: Bool) -> (io.Folder, io.File) {
+  {
+    folder = if shared { io.Folder.open_to_read(path) } else { io.Folder.open_to_edit(path) }
+    check_not_a_link(folder)
+    file = if shared {
+      folder.open(graph_name)
+    } else {
+      folder.open_to_write(graph_name, create: false)
+    }
+
+    (folder, file)
+  } catch io.Error { reason: :missing | :not_folder, .. } {
+    fail Refusal.no_list
+  }
+}
+
+// A graph file that's in two folders would have two locks and two journals.
+pub fn check_not_a_link(folder: io.Folder) {
+  if folder.stat(graph_name)?.kind is some(:link) { fail Refusal.symbolic_link }
+}
+
+pub fn Turn.check_one_name(self) {
+  if file_details.metadata_of(@file).links > 1 { fail Refusal.second_name }
+}
+
+pub fn leads_to(path: Path, folder: io.Folder) -> Bool { is_same(io.stat(path), folder.stat()) }
+
+fn is_same(a: io.Stat?, b: io.Stat?) -> Bool { a is some(x) and b is some(y) and x.is_same_file(y) }
+
+fn Turn.has_its_file(self) -> Bool { is_same(@folder.stat(graph_name), @file.stat()) }
+
+// Fails unless the path still leads to this list, and nobody else has written to it.
+pub fn Turn.check_in_place(self) {
+  if not @has_its_file() { fail Refusal.replaced }
+  @check_folder_and_contents()
+}
+
+pub fn Turn.check_folder_and_contents(self) {
+  if not leads_to(@path, @folder) or Stamp.of(@file) != @stamp { fail Refusal.replaced }
+}
+
+// Makes this turn's writes safe, and notes them, so that they aren't taken for someone else's.
+pub fn Turn.sync(edit self) {
+  @file.sync()
+  @stamp = Stamp.of(@file)
+}
+
+// Returns the same file, opened once more for a pager to own.
+pub fn Turn.reopen(self) -> io.File {
+  file = @folder.open(graph_name) catch io.Error { reason: :missing | :link, .. } {
+    fail Refusal.replaced
+  }
+
+  if not is_same(file.stat(), @file.stat()) { fail Refusal.replaced }
+  file
+}
