@@ -5,6 +5,7 @@ import server/scenarios {
   CommandResult, check_concurrent, main_host, read_file_bytes, run_command, write_file,
 }
 import ./main { first_format, prints, refusal, second_format, second_journal, with_list }
+import ./swaps { interrupt, most_operations }
 
 // This is `cp -al`.
 fn snapshot(from: Path, to: Path) {
@@ -97,5 +98,45 @@ test "two edits at once act as if one ran first, however each names the list" wi
   with_alias(each(Alias.all), second_format, () => {
     (first, second) = each(("ann", "ann/bob"), ("ann/current", "ann/bob/."))
     check_concurrent("{first} add one", "{second} add two", reads: ["ann list", "ann/bob list"])
+  })
+}
+
+test "a link that's made during an edit refuses it, or doesn't undo it" with scenarios {
+  with_list("tap", () => {
+    before = read_file_bytes("answers/graph")
+    (result, had_written) = interrupt("answers add tip", each(1..=most_operations), () => {
+      snapshot("answers", "bob")
+      read_file_bytes("answers/graph") != before
+    }) else return
+
+    if not had_written { expect result == refusal(3, second_name) }
+    is_done = result == prints("added 1, removed 0\n")
+    expect is_done or result == refusal(3, second_name)
+
+    // If the snapshot has the edit's journal, reading it undoes the edit in both folders.
+    words = run_command("bob list")
+    expect words == prints("tap\n") or (had_written and words == prints("tap\ntip\n"))
+    if is_done { expect words == prints("tap\ntip\n") }
+    expect run_command("answers list") == words
+    expect run_command("answers check") == prints("ok\n")
+  })
+}
+
+test "an edit isn't undone by another, if its graph file moves to that one's folder"
+    with scenarios {
+  with_list("tap", () => {
+    (first, second) = interrupt("answers add one", each(1..=most_operations), () => {
+      main_host().run_function(() => {
+        io.make_folders("bob")
+        io.rename("answers/graph", "bob/graph")
+      })
+
+      run_command("bob add two")
+    }) else return
+
+    expect second.exit_code == 0 and first.exit_code is 0 | 3
+    expect run_command("bob list")
+      == prints(if first.exit_code == 0 { "one\ntap\ntwo\n" } else { "tap\ntwo\n" })
+    expect run_command("bob check") == prints("ok\n")
   })
 }

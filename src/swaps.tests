@@ -38,7 +38,7 @@ fn Swap.make(self) {
   })
 }
 
-const most_operations = 150
+pub const most_operations = 150
 
 // Runs the command, and calls `f` just before this one of its file operations. Returns none if it
 // doesn't have that many.
