@@ -44,7 +44,7 @@ None.
 - The file `journal` in a list's folder is part of the list, so copy the whole folder and never delete that file. A journal that's damaged, or is from another graph file, is refused. A journal that an older build left is still used, but an older build refuses this one's.
 - A command that writes exits with 3, says that the list was replaced, prints no numbers and changes neither list, if its link, folder or graph file is replaced before it starts to write. That's so even of an edit that changes nothing. One that's still reading its input or waiting for its turn goes to the new list, though a waiting `create` is refused. One that's already writing finishes in the old list.
 - A graph file counts as copied over once its size, time or header changes, so `touch` refuses a running edit too. A reader that finds pages of another file then exits with 3, and not 4.
-- An edit or `compact` of a list whose graph file has a second name (a hard link) is refused with 3, even if it would change nothing. Reading it and undoing a stopped edit still work. If it's in the first format, each reader checks it in full, and doesn't pack it.
+- An edit or `compact` of a list whose graph file has a second name (a hard link) is refused with 3, even if it would change nothing, or the link is made while it runs. Reading it and undoing a stopped edit still work. If it's in the first format, each reader checks it in full, and doesn't pack it.
 - Every command refuses a graph file that's a symbolic link, with 3. A list may be named by a link to its folder, or by a name that ends in `/.`.
 - The journal has pages of the list, and gets a new file's usual permissions. So it's the folder's permissions that keep a list private, and not the graph file's alone.
 - An edit needs permission to write, even if it changes nothing. So does recovery, even in a command that only reads.

@@ -29,10 +29,10 @@ pub fn commit(edit turn: Turn, take pager: Pager) {
   claim before io.File.write_at(_, _, _) { save returned _ }
   claim before io.File.resize(_, _) { save returned _ }
 
-  // Nor until the list is known to be in its place. It's written only through what the turn has
-  // open, and never by a path, which could lead to another list by now.
-  claim before io.File.write_at(_, _, _) { is_in_place() }
-  claim before io.File.resize(_, _) { is_in_place() }
+  // Nor until the list is known to be in its place, and in no other. It's written only through what
+  // the turn has open, and never by a path, which could lead to another list by now.
+  claim before io.File.write_at(_, _, _) { may_edit() }
+  claim before io.File.resize(_, _) { may_edit() }
   claim never uses files except [
     files.read,
     io.File.write_at,
@@ -68,12 +68,12 @@ pub fn commit(edit turn: Turn, take pager: Pager) {
     }
   }
 
-  turn.check_in_place()
+  turn.check_may_edit()
   changed = pager.seal()
   save(turn, pager, changed)
 
-  // Saving a large journal takes long enough for the list to be replaced.
-  turn.check_in_place() catch e {
+  // Saving a large journal takes long enough for the list to be replaced or linked.
+  turn.check_may_edit() catch e {
     turn.folder.remove(journal_name)
     fail e
   }
@@ -88,11 +88,18 @@ pub fn commit(edit turn: Turn, take pager: Pager) {
   }
 
   turn.sync()
+
+  // A snapshot that's linked meanwhile shares the file, and its link to the journal would undo this
+  // commit later. Up to the removal it can still be undone here, and after that it's not reported.
+  turn.check_one_name()
   turn.folder.remove(journal_name)
+  turn.check_one_name()
 }
 
-spec fn is_in_place() -> Bool {
-  after save returned _ { Turn.check_in_place returned _ }
+spec fn may_edit() -> Bool {
+  after save returned _ {
+    Turn.check_in_place returned _ and Turn.check_one_name returned _
+  }
 }
 
 // Saves every page that the commit will overwrite or cut off.

@@ -101,24 +101,23 @@ test "two edits at once act as if one ran first, however each names the list" wi
   })
 }
 
-test "a link that's made during an edit refuses it, or doesn't undo it" with scenarios {
+test "an edit isn't reported if a link is made at any point of it" with scenarios {
   with_list("tap", () => {
     before = read_file_bytes("answers/graph")
-    (result, had_written) = interrupt("answers add tip", each(1..=most_operations), () => {
+    (result, was_committed) = interrupt("answers add tip", each(1..=most_operations), () => {
       snapshot("answers", "bob")
-      read_file_bytes("answers/graph") != before
+      read_file_bytes("answers/graph") != before and read_file_bytes("answers/journal") is none
     }) else return
 
-    if not had_written { expect result == refusal(3, second_name) }
-    is_done = result == prints("added 1, removed 0\n")
-    expect is_done or result == refusal(3, second_name)
+    expect result == refusal(3, second_name)
+    expect read_file_bytes("answers/journal") is none
 
     // If the snapshot has the edit's journal, reading it undoes the edit in both folders.
-    words = run_command("bob list")
-    expect words == prints("tap\n") or (had_written and words == prints("tap\ntip\n"))
-    if is_done { expect words == prints("tap\ntip\n") }
-    expect run_command("answers list") == words
-    expect run_command("answers check") == prints("ok\n")
+    for name in ["bob", "answers"] {
+      expect run_command("{name} list")
+        == prints(if was_committed { "tap\ntip\n" } else { "tap\n" })
+      expect run_command("{name} check") == prints("ok\n")
+    }
   })
 }
 

@@ -70,17 +70,25 @@ pub fn update<T: Owned, E>(
     var pager = Pager.open(turn.reopen(), image: image)
     result = f(edit pager)
     if pager.is_changed() {
-      journal.commit(edit turn, pager)
+      commit(edit turn, pager)
     } else {
       // The caller relies on what's there, and the last commit may have been killed before the
       // removal of its journal was safe.
       turn.folder.sync()
-      turn.check_in_place()
+      turn.check_may_edit()
     }
 
     result
   } catch Damaged(damage) {
     fail_as_damaged(turn, damage)
+  }
+}
+
+// A commit that finds a second name after it has written is undone at once, for both folders.
+fn commit(edit turn: Turn, take pager: Pager) {
+  journal.commit(edit turn, pager) catch Refusal.second_name {
+    recover(edit turn)
+    fail Refusal.second_name
   }
 }
 
@@ -117,5 +125,5 @@ fn upgrade(edit turn: Turn) {
   audit.check(edit pager)
   turn.check_one_name()
   compaction.compact(edit pager)
-  journal.commit(edit turn, pager)
+  commit(edit turn, pager)
 }

@@ -44,7 +44,9 @@ pub fn Turn.wait(path: Path, shared: Bool) -> Turn {
     // graph file while it waits, and an edit that's waiting holds new readers back there.
     file.lock(shared: shared)
     lock = folder.lock(shared: shared)
-    file.unlock()
+
+    // A writer keeps that lock too, in case the file gets into another folder.
+    if shared { file.unlock() }
 
     stamp = Stamp.of(file)
     turn = Turn { path, folder, file, _lock: lock, stamp }
@@ -89,6 +91,11 @@ fn Turn.has_its_file(self) -> Bool { is_same(@folder.stat(graph_name), @file.sta
 pub fn Turn.check_in_place(self) {
   if not @has_its_file() { fail Refusal.replaced }
   @check_folder_and_contents()
+}
+
+pub fn Turn.check_may_edit(self) {
+  @check_in_place()
+  @check_one_name()
 }
 
 pub fn Turn.check_folder_and_contents(self) {
