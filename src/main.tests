@@ -712,3 +712,19 @@ test "five authors who edit at once lose nothing" with scenarios {
     expect run_command("answers check") == prints("ok\n")
   })
 }
+
+test "a command sees every edit that was reported before it started" with scenarios {
+  with_list("tap", () => {
+    authors = simulate(only: [], () => tasks.map_index(4, i => {
+      expect run_command("answers add tap{i}").stdout == "added 1, removed 0\n"
+      (Clock.monotonic(), run_command("answers list").stdout.lines().map(word => "{word}"))
+    }))
+
+    // Each author starts to read as soon as their own edit is reported.
+    for (started, words) in authors {
+      for i, (reported, _) in authors {
+        if reported <= started { expect words.has("tap{i}") }
+      }
+    }
+  })
+}

@@ -36,10 +36,15 @@ fn keep_reading(first_after: Duration, each_takes: Duration) {
   }
 }
 
-// Returns how long an edit waits for its turn among these readers.
-fn wait_among(readers: [(Duration, Duration)]) -> Duration {
+// Returns how long an edit waits for its turn among these readers, while `other` runs too.
+fn wait_among<E>(readers: [(Duration, Duration)], other: concurrent fn() fails E) -> Duration {
   create("answers", graph.new())
-  waits = tasks.map_index(readers.size + 1, i => {
+  waits = tasks.map_index(readers.size + 2, i => {
+    if i > readers.size {
+      other()
+      return 0s
+    }
+
     if readers.get(i) is some((first_after, each_takes)) {
       keep_reading(first_after, each_takes)
       return 0s
@@ -54,7 +59,7 @@ fn wait_among(readers: [(Duration, Duration)]) -> Duration {
 }
 
 test "readers that keep overlapping don't keep an edit out" {
-  expect wait_among([(0s, 2s), (1s, 2s)]) < 3s
+  expect wait_among([(0s, 2s), (1s, 2s)], () => {}) < 3s
 }
 
 // When a reader starts and how long it takes, in tenths of a second.
@@ -64,5 +69,25 @@ type Readers = List<(Tenths, Tenths)> where it.size <= 5
 test "an edit waits only for the reads that have begun" (readers: Readers) {
   timings = readers.map(((start, length)) => (100ms * start, 100ms * length))
   longest = timings.map(((_, length)) => length).max() else 0s
-  expect wait_among(timings) <= longest + 100ms  // A waiter tries again every 64 ms at most.
+
+  // A waiter tries again every 64 ms at most.
+  expect wait_among(timings, () => {}) <= longest + 100ms
+}
+
+test "readers that gather behind one edit don't keep the next one out" (readers: Readers) {
+  timings = readers.map(((start, length)) => (100ms * start, 100ms * length))
+  longest = timings.map(((_, length)) => length).max() else 0s
+  waited = wait_among(timings, () => update("answers", (edit _) => { _ = tasks.sleep(8s) }))
+
+  // The first edit has 3 s left, and each of three locks may be tried 64 ms late.
+  expect waited <= 3s + longest + 200ms
+}
+
+test "readers don't keep an edit out if the graph file is replaced while it waits" {
+  waited = wait_among([(0s, 6s), (5500ms, 2s), (6500ms, 2s)], () => {
+    _ = tasks.sleep(5200ms)
+    io.save("answers/graph", io.read("answers/graph"))
+  })
+
+  expect waited < 5s
 }
