@@ -2,6 +2,7 @@
 // later put in their place can't be mistaken for them.
 import file_details
 import io
+import tasks
 import ./pager { page_size }
 
 pub table Refusal | message: Str {
@@ -43,15 +44,26 @@ pub fn Turn.wait(path: Path, shared: Bool) -> Turn {
     // Readers that overlap would keep the folder from an edit for good. So a command locks the
     // graph file while it waits, and an edit that's waiting holds new readers back there.
     file.lock(shared: shared)
-    lock = folder.lock(shared: shared)
+    lock = tasks.cancel_when(
+      () => folder.lock(shared: shared),
+      () => wait_for_swap(folder, file),
+    ) catch io.Error { reason: :canceled, .. } {
+      continue
+    }
 
     // A writer keeps that lock too, in case the file gets into another folder.
     if shared { file.unlock() }
 
     stamp = Stamp.of(file)
     turn = Turn { path, folder, file, _lock: lock, stamp }
-    if leads_to(path, turn.folder) and turn.has_its_file() { return turn }
+    if leads_to(path, turn.folder) and has_graph(turn.folder, turn.file) { return turn }
   }
+}
+
+// Once a graph file is replaced, its lock holds nobody back, so a waiter has to start again. It
+// does that too if it can't tell.
+fn wait_for_swap(folder: io.Folder, file: io.File) {
+  while tasks.sleep(100ms) is :woke and (has_graph(folder, file) catch _ { false }) {}
 }
 
 // A `create` that was stopped may leave an empty folder, which is no more a list than a missing
@@ -85,11 +97,13 @@ pub fn leads_to(path: Path, folder: io.Folder) -> Bool { is_same(io.stat(path), 
 
 fn is_same(a: io.Stat?, b: io.Stat?) -> Bool { a is some(x) and b is some(y) and x.is_same_file(y) }
 
-fn Turn.has_its_file(self) -> Bool { is_same(@folder.stat(graph_name), @file.stat()) }
+fn has_graph(folder: io.Folder, file: io.File) -> Bool {
+  is_same(folder.stat(graph_name), file.stat())
+}
 
 // Fails unless the path still leads to this list, and nobody else has written to it.
 pub fn Turn.check_in_place(self) {
-  if not @has_its_file() { fail Refusal.replaced }
+  if not has_graph(@folder, @file) { fail Refusal.replaced }
   @check_folder_and_contents()
 }
 
