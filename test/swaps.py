@@ -1,8 +1,9 @@
 #!/usr/bin/env python3
-"""Replaces a list with real commands while the built program, $PROGRAM, adds a million words to it.
-It runs in an empty folder."""
+"""Replaces a list with real commands while the built program, $PROGRAM, adds a million words to it,
+and follows README.md's advice on backups. It runs in an empty folder."""
 import fcntl
 import os
+import pathlib
 import random
 import signal
 import subprocess
@@ -72,6 +73,32 @@ def swap_lists():
         assert old_list is None or run(old_list, "list") == "old\n", command
 
 
+def back_up_and_restore():
+    readme = (pathlib.Path(__file__).parent.parent / "README.md").read_text(encoding="utf-8")
+    back_up, restore = [line for line in readme.splitlines() if line.startswith("    mkdir ")]
+
+    def stop_an_edit():
+        """Leaves a journal, since the graph file can't grow."""
+        limit = f'trap "" XFSZ; ulimit -f 64; exec "$PROGRAM" answers add {"z" * 20_000}'
+        assert subprocess.run(["sh", "-c", limit], capture_output=True).returncode == 3
+        assert os.path.exists("answers/journal")
+
+    run("answers", "create")
+    run("answers", "add", "kept")
+    os.chmod("answers", 0o700)
+    stop_an_edit()
+    shell(back_up)
+    run("answers", "add", "later")
+    assert subprocess.run(["sh", "-c", back_up], capture_output=True).returncode != 0
+
+    stop_an_edit()
+    shell(restore)
+    for name, words in [("answers", "kept\n"), ("backup", "kept\n"), ("answers.old", "kept\nlater\n")]:
+        assert run(name, "list") == words and run(name, "check") == "ok\n", name
+        assert os.stat(name).st_mode & 0o777 == 0o700, name
+
+
 with open("big.txt", "w") as file:
     file.writelines(rng.randbytes(6).hex() + "\n" for _ in range(1_000_000))
 swap_lists()
+back_up_and_restore()
