@@ -1,12 +1,14 @@
 #!/usr/bin/env python3
-"""Replaces a list with real commands while the built program, $PROGRAM, adds a million words to it,
-and follows README.md's advice on backups. It runs in an empty folder."""
+"""Replaces or links a list with real commands while the built program, $PROGRAM, adds a million
+words to it, edits among busy readers, and follows README.md's advice on backups. It runs in an empty folder."""
+import concurrent.futures
 import fcntl
 import os
 import pathlib
 import random
 import signal
 import subprocess
+import threading
 import time
 
 PROGRAM = os.environ["PROGRAM"]
@@ -73,6 +75,41 @@ def swap_lists():
         assert old_list is None or run(old_list, "list") == "old\n", command
 
 
+def link_a_snapshot():
+    start_again()
+    code, stdout, stderr = during_an_edit("v1", "cp -al v1 old")
+    assert (code, stdout) == (3, "") and "second name" in stderr, (code, stdout, stderr)
+    assert run("v1", "list") == run("old", "list") == "old\n"
+
+    shell("cd v1; " + stderr.split("`")[1])
+    assert run("v1", "remove", "old") == "added 0, removed 1\n"
+    assert run("old", "add", "precious") == "added 1, removed 0\n"
+    assert (run("v1", "list"), run("old", "list")) == ("", "old\nprecious\n")
+
+
+def edit_among_readers():
+    """Makes edits while eight readers keep overlapping, which they stop doing only after a minute."""
+    run("busy", "create")
+    run("busy", "add", *map(str, rng.sample(range(10**9), 30_000)))
+    reported, is_done, deadline = [], threading.Event(), time.monotonic() + 60
+
+    def keep_reading():
+        while not is_done.is_set():
+            assert time.monotonic() < deadline, "the edits were kept out"
+            words = set(reported)
+            assert words <= set(run("busy", "list").splitlines())
+
+    with concurrent.futures.ThreadPoolExecutor(8) as pool:
+        readers = [pool.submit(keep_reading) for _ in range(8)]
+        for number in range(10):
+            assert run("busy", "add", f"tap{number}") == "added 1, removed 0\n"
+            reported.append(f"tap{number}")
+            time.sleep(0.05)
+        is_done.set()
+        for reader in readers:
+            reader.result()
+
+
 def back_up_and_restore():
     readme = (pathlib.Path(__file__).parent.parent / "README.md").read_text(encoding="utf-8")
     back_up, restore = [line for line in readme.splitlines() if line.startswith("    mkdir ")]
@@ -101,4 +138,6 @@ def back_up_and_restore():
 with open("big.txt", "w") as file:
     file.writelines(rng.randbytes(6).hex() + "\n" for _ in range(1_000_000))
 swap_lists()
+link_a_snapshot()
+edit_among_readers()
 back_up_and_restore()
