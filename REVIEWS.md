@@ -1,4 +1,6 @@
 # Reviews
+The four bugs below have since been dealt with. For the reader that goes ahead of an edit, the owner
+changed the promise. README.md now also has the rule for backups. The other known gaps stand.
 
 ## 2027-01-07, of 544f45f
 One bug was found.

@@ -702,10 +702,8 @@ test "five authors who edit at once lose nothing" with scenarios {
 
       // A simulation may pause the others for seconds, and a command says so once it has waited
       // ten.
-      for line in result.stderr.lines() {
-        expect line.cut(':').0 is "waiting for the lock on answers"
-          | "waiting for the lock on answers/graph"
-      }
+      notices = ["answers", "answers/graph"].map(name => "waiting for the lock on {name}: ")
+      expect result.stderr.lines().all(line => notices.any(notice => line.starts_with(notice)))
     }
 
     expect run_command("answers list") == prints("tap\ntap0\ntap1\ntap2\ntap3\ntap4\n")
