@@ -7,12 +7,16 @@ import ./main { first_format, prints, refusal, second_format, second_journal, wi
 
 const replaced = "the list was replaced while this command was using it, so nothing was changed"
 
-// The ways to put the list `new` in the place of `current`, which is a link to `answers`.
-table Swap    | old_list: Str | new_list: Str {
-  link        | "answers"     | "new"
-  folder      | "old"         | "answers"
-  moved_file  | "old"         | "answers"
-  copied_file | ""            | "answers"
+// The ways to put the list `new` in the place of `current`, which is a link to `answers`. The old
+// list has no name if it's lost.
+table Swap        | old_list: Str | new_list: Str {
+  link            | "answers"     | "new"
+  folder          | "old"         | "answers"
+  moved_file      | "old"         | "answers"
+  copied_file     | ""            | "answers"
+  moved_over_file | ""            | "answers"
+  deleted_file    | ""            | "answers"
+  deleted_folder  | ""            | "answers"
 }
 
 fn Swap.make(self) {
@@ -34,6 +38,15 @@ fn Swap.make(self) {
       file = io.open_to_write("answers/graph")
       file.resize(0)
       file.write_at(0, io.read("new/graph"))
+    }
+    :moved_over_file => io.rename("new/graph", "answers/graph")
+    :deleted_file => {
+      io.remove("answers/graph")
+      io.copy_file("new/graph", "answers/graph")
+    }
+    :deleted_folder => {
+      io.remove_tree("answers")
+      io.rename("new", "answers")
     }
   })
 }
@@ -98,7 +111,8 @@ test "whenever a list is replaced, a command changes one whole list or neither" 
 
     // A stopped edit's journal was left beside the new file before the command had its turn.
     if result == refusal(4, "the list is damaged: its journal is from another graph file") {
-      expect writer is :recovery | :recovery_and_add and swap is :moved_file and not had_written
+      expect writer is :recovery | :recovery_and_add and not had_written
+      expect swap is :moved_file | :moved_over_file | :deleted_file
       expect graph_of(swap.new_list) == new_graph
       return
     }
@@ -111,7 +125,7 @@ test "whenever a list is replaced, a command changes one whole list or neither" 
       == prints("precious\n{if went_to_new { writer.new_words } else { "" }}")
     expect run_command("current check") == prints("ok\n")
 
-    if swap is :copied_file { return }
+    if swap.old_list.is_empty() { return }
     if not had_journal and not had_written { expect graph_of(swap.old_list) == old_graph }
     expect run_command("{swap.old_list} list")
       == prints("{old_words}{if is_done and not went_to_new { writer.new_words } else { "" }}")
@@ -119,17 +133,56 @@ test "whenever a list is replaced, a command changes one whole list or neither" 
   })
 }
 
+test "whenever a list is taken away, the one that's put there after the command is usable"
+    with scenarios {
+  (writer, name, is_kept) =
+    (each(Writer.all), each<Path>("answers", "answers/graph"), each(false, true))
+  with_two_lists(writer, () => {
+    new_graph = graph_of("new")
+    (result, _) = interrupt("answers {writer.command}", each(1..=most_operations), () => {
+      main_host()
+        .run_function(() => if is_kept { io.rename(name, "aside") } else { io.remove_tree(name) })
+    }) else return
+
+    // The command never had its turn, so a stopped edit's journal is still there.
+    if result == refusal(3, "there's no list there, and only `create` makes one") { return }
+
+    expect result == prints(writer.output) or result == refusal(3, replaced)
+    write_file("answers/graph", new_graph else panic("the list was created"))
+    expect run_command("answers list") == prints("precious\n")
+    expect graph_of("answers") == new_graph
+  })
+}
+
+test "a save that fails while its graph file is away is undone once that's back" with scenarios {
+  writer = each(Writer.all)
+  with_two_lists(writer, () => {
+    (result, _) = interrupt("answers {writer.command}", each(1..=most_operations), () => {
+      main_host().run_function(() => io.rename("answers/graph", "aside"))
+      main_host().edit_disk(disk => { disk.write_errors_one_in = 1 })
+    }) else return
+
+    main_host().edit_disk(disk => { disk.write_errors_one_in = 0 })
+    main_host().run_function(() => io.rename("aside", "answers/graph"))
+    listed = run_command("answers list")
+    expect listed == prints("{old_words}{writer.new_words}")
+      or (result.exit_code == 3 and listed == prints(old_words))
+    expect run_command("answers check") == prints("ok\n")
+  })
+}
+
 test "whenever its folder is replaced, create makes one list or none" with scenarios {
   with_two_lists(:add, () => {
     main_host().run_function(() => io.remove("answers/graph"))
     new_graph = graph_of("new")
-    swap = each(Swap.link, Swap.folder)
+    swap = each(Swap.link, Swap.folder, Swap.deleted_folder)
     (result, _) =
       interrupt("current create", each(1..=most_operations), () => swap.make()) else return
     expect result == CommandResult {}
       or result == refusal(3, replaced)
       or result == refusal(3, `"current/graph": it already exists`)
     expect graph_of(swap.new_list) == new_graph
+    if swap.old_list.is_empty() { return }
     expect (graph_of(swap.old_list) is none) == (result.exit_code == 3)
   })
 }
