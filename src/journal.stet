@@ -5,7 +5,7 @@
 import crc
 import io
 import ./pager { Damaged, Pager, is_intact, page_size, read_page, usable_size }
-import ./turn { Turn }
+import ./turn { Refusal, Turn }
 
 pub const journal_name = "journal"
 
@@ -61,7 +61,12 @@ pub fn commit(edit turn: Turn, take pager: Pager) {
     io.File.sync returned _ and io.Folder.remove(_, journal_name, true) returned _
   }
 
-  // Each changed page is written in its place before that.
+  // A commit that finds the list replaced doesn't leave its journal for the new one.
+  claim if fails Refusal.replaced {
+    after save returned _ { io.Folder.remove(_, journal_name, true) returned _ }
+  }
+
+  // Each changed page is written in its place before the sync.
   claim before io.File.sync(_) {
     any Pager.seal returned changed {
       every number in changed { io.File.write_at(at: number * page_size) returned _ }
@@ -93,6 +98,7 @@ pub fn commit(edit turn: Turn, take pager: Pager) {
   // commit later. Up to the removal it can still be undone here, and after that it's not reported.
   turn.check_one_name()
   turn.folder.remove(journal_name)
+  turn.check_not_deleted()  // The edit would have gone with the file.
   turn.check_one_name()
 }
 
@@ -194,6 +200,7 @@ pub fn roll_back(edit turn: Turn) {
 
   turn.sync()
   turn.folder.remove(journal_name)
+  turn.check_not_deleted()
 }
 
 spec fn is_usable() -> Bool {

@@ -13,7 +13,10 @@ pub fn create(path: Path, take pager: Pager) {
   if not leads_to(path, folder) { fail Refusal.replaced }
   check_not_a_link(folder)
   if folder.exists(journal_name) { fail folder.error(journal_name, :exists) }
-  folder.save_new(graph_name, pager.into_bytes())
+  folder.save_new(graph_name, pager.into_bytes()) catch e {
+    if not leads_to(path, folder) { fail Refusal.replaced }
+    fail e
+  }
 }
 
 // Calls `f` on the committed pages, which no other command changes meanwhile.
@@ -35,12 +38,10 @@ pub fn read<T: Owned, E>(path: Path, f: fn(edit Pager) -> T fails E | Damaged) -
     prepare(edit turn) catch Refusal.second_name {}
   }
 
-  {
-    var pager = Pager.open(turn.folder.open(graph_name))
+  noticing_swaps(edit turn, (edit held) => {
+    var pager = Pager.open(held.folder.open(graph_name))
     f(edit pager)
-  } catch Damaged(damage) {
-    fail_as_damaged(turn, damage)
-  }
+  })
 }
 
 // Calls `f` on the committed pages, and commits its changes unless it fails.
@@ -66,22 +67,20 @@ pub fn update<T: Owned, E>(
   turn.check_one_name()
   prepare(edit turn)
 
-  {
-    var pager = Pager.open(turn.reopen(), image: image)
+  noticing_swaps(edit turn, (edit held) => {
+    var pager = Pager.open(held.reopen(), image: image)
     result = f(edit pager)
     if pager.is_changed() {
-      commit(edit turn, pager)
+      commit(edit held, pager)
     } else {
       // The caller relies on what's there, and the last commit may have been killed before the
       // removal of its journal was safe.
-      turn.folder.sync()
-      turn.check_may_edit()
+      held.folder.sync()
+      held.check_may_edit()
     }
 
     result
-  } catch Damaged(damage) {
-    fail_as_damaged(turn, damage)
-  }
+  })
 }
 
 // A commit that finds a second name after it has written is undone at once, for both folders.
@@ -92,20 +91,24 @@ fn commit(edit turn: Turn, take pager: Pager) {
   }
 }
 
-// A file that's copied over the graph file looks like damage to a command that had the old one.
-fn fail_as_damaged(turn: Turn, take damage: Damaged) -> never {
-  turn.check_in_place()
-  fail damage
+// A swap can look like another failure. A file that's copied over the graph file looks like damage,
+// and a deleted one is missing. A journal that's deleted while it's being saved is called busy.
+fn noticing_swaps<T: Owned, E>(
+  edit turn: Turn,
+  f: fn(edit Turn) -> T fails E | Damaged | io.Error,
+) -> T {
+  f(edit turn) catch e {
+    if e is Damaged(_) | io.Error { reason: :missing | :busy, .. } { turn.check_in_place() }
+    fail e
+  }
 }
 
 // The turn is exclusive.
 fn prepare(edit turn: Turn) {
-  {
-    recover(edit turn)
-    upgrade(edit turn)
-  } catch Damaged(damage) {
-    fail_as_damaged(turn, damage)
-  }
+  noticing_swaps(edit turn, (edit held) => {
+    recover(edit held)
+    upgrade(edit held)
+  })
 }
 
 // In an exclusive turn, any journal is from a commit that has stopped.

@@ -30,6 +30,9 @@ pub type Turn {
   path: Path,
   pub readonly folder: io.Folder,
   pub readonly file: io.File,
+  // The same file, opened only to read. A sync through `file` would fail once it had been deleted,
+  // as by a `mv` over it, and a save has to finish even then, or its journal would stay behind.
+  file_to_sync: io.File,
   _lock: io.Lock,
   stamp: Stamp,
 }
@@ -39,7 +42,15 @@ pub fn Turn.wait(path: Path, shared: Bool) -> Turn {
   claim if succeeds { io.Folder.lock(shared: shared) returned _ }
 
   loop {
-    (folder, file) = open_list(path, shared)
+    folder = open_folder(path, shared)
+    (file, file_to_sync) = open_graph(folder, shared) catch io.Error { reason: :missing, .. } {
+      // A `create` that was stopped may leave an empty folder, which is no more a list than a
+      // missing one.
+      if leads_to(path, folder) { fail Refusal.no_list }
+      continue
+    }
+
+    if not is_same(file.stat(), file_to_sync.stat()) { continue }
 
     // Readers that overlap would keep the folder from an edit for good. So a command locks the
     // graph file while it waits, and an edit that's waiting holds new readers back there.
@@ -55,7 +66,7 @@ pub fn Turn.wait(path: Path, shared: Bool) -> Turn {
     if shared { file.unlock() }
 
     stamp = Stamp.of(file)
-    turn = Turn { path, folder, file, _lock: lock, stamp }
+    turn = Turn { path, folder, file, file_to_sync, _lock: lock, stamp }
     if leads_to(path, turn.folder) and has_graph(turn.folder, turn.file) { return turn }
   }
 }
@@ -66,22 +77,24 @@ fn wait_for_swap(folder: io.Folder, file: io.File) {
   while tasks.sleep(100ms) is :woke and (has_graph(folder, file) catch _ { false }) {}
 }
 
-// A `create` that was stopped may leave an empty folder, which is no more a list than a missing
-// one.
-fn open_list(path: Path, shared: Bool) -> (io.Folder, io.File) {
+fn open_folder(path: Path, shared: Bool) -> io.Folder {
   {
-    folder = if shared { io.Folder.open_to_read(path) } else { io.Folder.open_to_edit(path) }
-    check_not_a_link(folder)
-    file = if shared {
-      folder.open(graph_name)
-    } else {
-      folder.open_to_write(graph_name, create: false)
-    }
-
-    (folder, file)
+    if shared { io.Folder.open_to_read(path) } else { io.Folder.open_to_edit(path) }
   } catch io.Error { reason: :missing | :not_folder, .. } {
     fail Refusal.no_list
   }
+}
+
+// Returns a turn's `file` and `file_to_sync`.
+fn open_graph(folder: io.Folder, shared: Bool) -> (io.File, io.File) {
+  check_not_a_link(folder)
+  file = if shared {
+    folder.open(graph_name)
+  } else {
+    folder.open_to_write(graph_name, create: false)
+  }
+
+  (file, folder.open(graph_name))
 }
 
 // A graph file that's in two folders would have two locks and two journals.
@@ -91,6 +104,10 @@ pub fn check_not_a_link(folder: io.Folder) {
 
 pub fn Turn.check_one_name(self) {
   if file_details.metadata_of(@file).links > 1 { fail Refusal.second_name }
+}
+
+pub fn Turn.check_not_deleted(self) {
+  if file_details.metadata_of(@file).links == 0 { fail Refusal.replaced }
 }
 
 pub fn leads_to(path: Path, folder: io.Folder) -> Bool { is_same(io.stat(path), folder.stat()) }
@@ -118,7 +135,7 @@ pub fn Turn.check_folder_and_contents(self) {
 
 // Makes this turn's writes safe, and notes them, so that they aren't taken for someone else's.
 pub fn Turn.sync(edit self) {
-  @file.sync()
+  @file_to_sync.sync()
   @stamp = Stamp.of(@file)
 }
 
