@@ -160,6 +160,29 @@ test "a new list isn't made beside another's journal" with scenarios {
   })
 }
 
+test "a damaged journal, or another file's, is refused and left alone" with scenarios {
+  with_list("", () => {
+    expect run_command("answers add old older") == prints("added 2, removed 0\n")
+    expect run_command("answers compact") == prints("")
+    expect run_command("answers has old precious")
+      == CommandResult { exit_code: 1, stdout: "yes old\nno precious\n" }
+
+    before = graph_file()
+    (stray, problem) = each<(List<u8>, Text)>(
+      (copy "not a journal\n".bytes, "fails its checksum"),
+      (copy second_journal, "is from another graph file"),
+    )
+
+    write_file("answers/journal", stray)
+    for command in ["has old", "add precious", "check"] {
+      expect run_command("answers {command}")
+        == refusal(4, "the list is damaged: its journal {problem}")
+    }
+
+    expect graph_file() == before and read_file_bytes("answers/journal") == stray
+  })
+}
+
 test "a damaged list is reported" with scenarios {
   with_list("tap", () => {
     var bytes = read_file_bytes("answers/graph") else panic("the list was created")
