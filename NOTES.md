@@ -43,7 +43,7 @@ None.
 - An edit that exits with 3 may have been committed, as when only its report was lost. Running it again is safe.
 - Freed space is used again. An edit that leaves over a quarter of the file free also packs it, and needs disk room for a copy of the file meanwhile.
 - An edit waits for commands that are reading the list, but not for their output to be taken. So a search finds all its words before it prints any. A command sees every edit that was reported before it started, and a stream of readers can't keep an edit out. Commands that wait together may go in any order. A command that has waited 10 s says so on standard error, and goes on waiting.
-- The file `journal` in a list's folder is part of the list, so never delete it, and back up as README.md says. A copy with a journal in it is treated as a list that crashed, however it got there. A journal that's damaged, or is from another graph file, is refused. A journal that an older build left is still used, but an older build refuses this one's.
+- The file `journal` in a list's folder is part of the list, so never delete it, and back up as README.md says. A copy with a journal in it is treated as a list that crashed, however it got there. A journal that's damaged, or is from another graph file, is refused with 4 and left alone. Only the second kind may be moved away, as README.md shows. A journal that an older build left is still used, but an older build refuses this one's.
 - A command that writes exits with 3, says that the list was replaced, prints no numbers and changes neither list, if its link, folder or graph file is replaced before it starts to write. That's so even of an edit that changes nothing. One that's still reading its input or waiting for its turn goes to the new list, though a waiting `create` is refused. One that's already writing finishes in the old list, and removes its journal. If the old graph file or its folder has been deleted by then, as by a `mv` over the file, it too exits with 3, prints no numbers and says that the list was replaced. So does a reader that was undoing a stopped edit or upgrading the list.
 - A graph file counts as copied over once its size, time or header changes, so `touch` refuses a running edit too. A reader that finds pages of another file then exits with 3, and not 4.
 - An edit or `compact` of a list whose graph file has a second name (a hard link) is refused with 3, even if it would change nothing, or the link is made while it runs. Reading it and undoing a stopped edit still work. If it's in the first format, each reader checks it in full, and doesn't pack it.

@@ -1,7 +1,8 @@
 #!/usr/bin/env python3
 """Replaces a list with real commands while the built program, $PROGRAM, is writing to its graph
-file. It runs in an empty folder."""
+file, and follows README.md's advice for a graph file that's stuck. It runs in an empty folder."""
 import os
+import pathlib
 import random
 import signal
 import subprocess
@@ -64,6 +65,33 @@ def swap_during_saves():
             assert (command.returncode, stdout, stderr) == (3, "", REPLACED), case
 
 
+def rescue_a_stuck_file():
+    readme = (pathlib.Path(__file__).parent.parent / "README.md").read_text(encoding="utf-8")
+    [advice] = [line for line in readme.splitlines() if line.startswith("    mkdir -m 700 rescue ")]
+
+    def rescue():
+        script = 'wordgraph() { "$PROGRAM" "$@"; }\n' + advice
+        done = subprocess.run(["sh", "-c", script], capture_output=True, text=True)
+        return done.returncode, done.stdout
+
+    shell("cp -r stopped answers; mkdir old; mv answers/graph old; cp new/graph answers")
+    stuck = subprocess.run([PROGRAM, "answers", "list"], capture_output=True, text=True)
+    assert stuck.returncode == 4 and "its journal is from another graph file" in stuck.stderr, stuck
+
+    # The journal stays if the graph file isn't good.
+    shell("printf x >> answers/graph")
+    assert rescue() == (4, "") and os.path.exists("answers/journal")
+
+    shell("rm -r rescue; cp new/graph answers")
+    assert rescue() == (0, "ok\n")
+    assert run("answers", "add", "tap") == "added 1, removed 0\n"
+    assert run("answers", "list") == "precious\ntap\n" and run("answers", "check") == "ok\n"
+
+    shell("mv rescue/old-journal old/journal")
+    assert run("old", "check") == "ok\n"
+    shell("cmp old/graph large/graph")
+
+
 rng = random.Random(1)
 with open("big.txt", "w") as file:
     file.writelines(rng.randbytes(6).hex() + "\n" for _ in range(300_000))
@@ -74,3 +102,4 @@ kill_while_saving("large", ["compact"])
 os.rename("v1", "stopped")
 
 swap_during_saves()
+rescue_a_stuck_file()

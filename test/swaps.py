@@ -112,7 +112,7 @@ def edit_among_readers():
 
 def back_up_and_restore():
     readme = (pathlib.Path(__file__).parent.parent / "README.md").read_text(encoding="utf-8")
-    back_up, restore = [line for line in readme.splitlines() if line.startswith("    mkdir ")]
+    back_up, restore = [line for line in readme.splitlines() if line.startswith("    mkdir ") and "backup" in line]
 
     def stop_an_edit():
         """Leaves a journal, since the graph file can't grow."""
