@@ -39,6 +39,21 @@ test "a file of words may have empty lines, CR LF and no last newline" with scen
   })
 }
 
+test "a file of answers is loaded, revised and searched, and a space at a word's end counts"
+    with scenarios {
+  with_list("", () => {
+    write_file("words.txt", "{mark}tap\r\ntaps\r\n\r\ntop\r\ntop \r\ntops\r\npât\r\nat\r\ntap")
+    expect run_command("answers add --from words.txt -- -ish") == prints("added 8, removed 0\n")
+    expect run_command("answers stats")
+      == prints("words 8\nstates 13\nfile bytes 20480\nfree bytes 0\n")
+    expect run_command("answers remove 'top ' tip TAP") == prints("added 0, removed 1\n")
+    expect run_command("answers fill ???") == prints("pât\ntap\ntop\n")
+    expect run_command("answers rack t?ap") == prints("at\npât\ntap\ntaps\ntop\n")
+    expect run_command("answers rack --all pt?s") == prints("taps\ntops\n")
+    expect run_command("answers clashes") == CommandResult { exit_code: 1 }
+  })
+}
+
 const mark = "\u{feff}"
 const marked = "a word can't start with a byte-order mark"
 

@@ -171,6 +171,18 @@ test "a save that fails while its graph file is away is undone once that's back"
   })
 }
 
+test "whenever another graph file is moved in, a reader answers from one whole list"
+    with scenarios {
+  with_two_lists(:add, () => {
+    (result, _) = interrupt(
+      "current list",
+      each(1..=most_operations),
+      () => Swap.moved_over_file.make(),
+    ) else return
+    expect result == prints(old_words) or result == prints("precious\n")
+  })
+}
+
 test "whenever its folder is replaced, create makes one list or none" with scenarios {
   with_two_lists(:add, () => {
     main_host().run_function(() => io.remove("answers/graph"))
