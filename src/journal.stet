@@ -5,7 +5,7 @@
 import crc
 import io
 import ./pager { Damaged, Pager, is_intact, page_size, read_page, usable_size }
-import ./turn { Refusal, Turn }
+import ./turn { Refusal, Turn, is_ruled_out }
 
 pub const journal_name = "journal"
 
@@ -73,12 +73,12 @@ pub fn commit(edit turn: Turn, take pager: Pager) {
     }
   }
 
-  turn.check_may_edit()
+  turn.check(:writing)
   changed = pager.seal()
   save(turn, pager, changed)
 
   // Saving a large journal takes long enough for the list to be replaced or linked.
-  turn.check_may_edit() catch e {
+  turn.check(:writing) catch e {
     turn.folder.remove(journal_name)
     fail e
   }
@@ -93,18 +93,17 @@ pub fn commit(edit turn: Turn, take pager: Pager) {
   }
 
   turn.sync()
-
-  // A snapshot that's linked meanwhile shares the file, and its link to the journal would undo this
-  // commit later. Up to the removal it can still be undone here, and after that it's not reported.
-  turn.check_one_name()
+  turn.check(:committing)
   turn.folder.remove(journal_name)
-  turn.check_not_deleted()  // The edit would have gone with the file.
-  turn.check_one_name()
+  turn.check(:reporting_commit)
 }
 
 spec fn may_edit() -> Bool {
   after save returned _ {
-    Turn.check_in_place returned _ and Turn.check_one_name returned _
+    is_ruled_out(:file_swapped)
+      and is_ruled_out(:folder_swapped)
+      and is_ruled_out(:copied_over)
+      and is_ruled_out(:second_name)
   }
 }
 
@@ -187,8 +186,7 @@ pub fn roll_back(edit turn: Turn) {
   // Whoever saved the journal may have been killed before its name was safe.
   turn.folder.sync()
 
-  // If just the graph file was moved away, this goes on, or its journal would stay beside another.
-  turn.check_folder_and_contents()
+  turn.check(:undoing)
 
   // After a failed sync, a block that was new can't be mended by writing it again, so cut off
   // every block that the commit or an earlier try at this could have added.
@@ -200,7 +198,7 @@ pub fn roll_back(edit turn: Turn) {
 
   turn.sync()
   turn.folder.remove(journal_name)
-  turn.check_not_deleted()
+  turn.check(:reporting_undo)
 }
 
 spec fn is_usable() -> Bool {

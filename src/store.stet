@@ -4,19 +4,15 @@ import ./audit
 import ./compaction
 import ./journal { journal_name }
 import ./pager { Damaged, Image, Pager, is_first_format, read_page }
-import ./turn { Refusal, Turn, check_not_a_link, graph_name, leads_to }
+import ./turn { Refusal, Turn, graph_name, with_new_folder }
 
 // Makes the folder if it's missing. Fails if there's a list in it already.
 pub fn create(path: Path, take pager: Pager) {
-  folder = io.Folder.open_or_create(path)
-  _lock = folder.lock()
-  if not leads_to(path, folder) { fail Refusal.replaced }
-  check_not_a_link(folder)
-  if folder.exists(journal_name) { fail folder.error(journal_name, :exists) }
-  folder.save_new(graph_name, pager.into_bytes()) catch e {
-    if not leads_to(path, folder) { fail Refusal.replaced }
-    fail e
-  }
+  bytes = pager.into_bytes()
+  with_new_folder(path, folder => {
+    if folder.exists(journal_name) { fail folder.error(journal_name, :exists) }
+    folder.save_new(graph_name, bytes)
+  })
 }
 
 // Calls `f` on the committed pages, which no other command changes meanwhile.
@@ -39,6 +35,8 @@ pub fn read<T: Owned, E>(path: Path, f: fn(edit Pager) -> T fails E | Damaged) -
   }
 
   noticing_swaps(edit turn, (edit held) => {
+    // A reader goes by the name, and not by `reopen`. It saves nothing, so it can answer from a
+    // graph file that has just been moved in, where an edit has to be refused.
     var pager = Pager.open(held.folder.open(graph_name))
     f(edit pager)
   })
@@ -64,7 +62,7 @@ pub fn update<T: Owned, E>(
   }
 
   var turn = Turn.wait(path, shared: false)
-  turn.check_one_name()
+  turn.check(:editing)
   prepare(edit turn)
 
   noticing_swaps(edit turn, (edit held) => {
@@ -76,7 +74,7 @@ pub fn update<T: Owned, E>(
       // The caller relies on what's there, and the last commit may have been killed before the
       // removal of its journal was safe.
       held.folder.sync()
-      held.check_may_edit()
+      held.check(:writing)  // It's refused wherever an edit with changes would be.
     }
 
     result
@@ -98,7 +96,10 @@ fn noticing_swaps<T: Owned, E>(
   f: fn(edit Turn) -> T fails E | Damaged | io.Error,
 ) -> T {
   f(edit turn) catch e {
-    if e is Damaged(_) | io.Error { reason: :missing | :busy, .. } { turn.check_in_place() }
+    if e is Damaged(_) | io.Error { reason: :missing | :busy, .. } {
+      turn.check(:reporting_failure)
+    }
+
     fail e
   }
 }
@@ -126,7 +127,7 @@ fn upgrade(edit turn: Turn) {
   if not needs_upgrade(turn) { return }
   var pager = Pager.open(turn.reopen())
   audit.check(edit pager)
-  turn.check_one_name()
+  turn.check(:editing)
   compaction.compact(edit pager)
   commit(edit turn, pager)
 }
