@@ -23,7 +23,8 @@ const new_header_sum_at = 16
 const head_size = 20
 const entry_size = 4 + page_size
 
-// The pager has the turn's own file. After a failure, call `roll_back` if there's a journal.
+// The body has the whole order of a safe save, and turn.stet's `Stage` says what each check is for.
+// The pager has the turn's own file. A failure may leave a journal, for the next turn's `recover`.
 pub fn commit(edit turn: Turn, take pager: Pager) {
   // The file isn't touched until the journal is safe.
   claim before io.File.write_at(_, _, _) { save returned _ }
@@ -39,6 +40,7 @@ pub fn commit(edit turn: Turn, take pager: Pager) {
     io.File.resize,
     io.File.sync,
     io.Folder.save_with,
+    io.Folder.sync,
     io.Folder.remove,
   ]
 
@@ -55,14 +57,19 @@ pub fn commit(edit turn: Turn, take pager: Pager) {
 
   claim before io.File.write_at(_, _, _) { io.Folder.remove never called }
   claim before io.File.resize(_, _) { io.Folder.remove never called }
-  claim before io.File.write_at(_, _, _) { io.File.sync never called }
-  claim before io.File.resize(_, _) { io.File.sync never called }
+  claim before io.File.write_at(_, _, _) { io.File.sync never called or is_undoing() }
+  claim before io.File.resize(_, _) { io.File.sync never called or is_undoing() }
   claim if succeeds {
     io.File.sync returned _ and io.Folder.remove(_, journal_name, true) returned _
   }
 
-  // A commit that finds the list replaced doesn't leave its journal for the new one.
-  claim if fails Refusal.replaced {
+  // It's undone here only for a second name, and then it's never reported as done.
+  claim before recover(_) { is_undoing() }
+  claim if succeeds { not is_undoing() }
+
+  // A commit that finds the list replaced doesn't leave its journal for the new one. If it's the
+  // undoing that's stopped, the old list still needs that journal.
+  claim if fails Refusal.replaced and recover never called {
     after save returned _ { io.Folder.remove(_, journal_name, true) returned _ }
   }
 
@@ -73,16 +80,18 @@ pub fn commit(edit turn: Turn, take pager: Pager) {
     }
   }
 
+  // 1. Save the old pages in the journal.
   turn.check(:writing)
   changed = pager.seal()
   save(turn, pager, changed)
 
-  // Saving a large journal takes long enough for the list to be replaced or linked.
+  // 2. Check again, since a large journal takes long enough for the list to be replaced or linked.
   turn.check(:writing) catch e {
     turn.folder.remove(journal_name)
     fail e
   }
 
+  // 3. Write the new pages, and make them safe.
   turn.file.resize(pager.page_count() * page_size)
   for done, number in changed {
     invariant every earlier in changed[..done] {
@@ -93,10 +102,20 @@ pub fn commit(edit turn: Turn, take pager: Pager) {
   }
 
   turn.sync()
-  turn.check(:committing)
+
+  // 4. If another folder has come to share the file, undo the writes at once, for both folders.
+  turn.check(:committing) catch Refusal.second_name {
+    recover(edit turn)
+    fail Refusal.second_name
+  }
+
+  // 5. Commit, by removing the journal.
   turn.folder.remove(journal_name)
   turn.check(:reporting_commit)
 }
+
+// Step 4 has found a second name. What's written after that is under `roll_back`'s claims.
+spec fn is_undoing() -> Bool { Turn.check(stage: :committing) failed Refusal.second_name }
 
 spec fn may_edit() -> Bool {
   after save returned _ {
@@ -158,8 +177,13 @@ fn entry_for(file: io.File, number: Size) -> List<u8> {
   concat([u32(number).le_bytes(), read_page(file, number)])
 }
 
+// In an exclusive turn, any journal is from a commit that has stopped.
+pub fn recover(edit turn: Turn) {
+  if turn.folder.exists(journal_name) { roll_back(edit turn) }
+}
+
 // Undoes the commit that left this journal. If it's stopped, it can be run again.
-pub fn roll_back(edit turn: Turn) {
+fn roll_back(edit turn: Turn) {
   claim before io.Folder.remove(_, _, _) { io.File.sync returned _ }
   claim before io.File.write_at(_, _, _) { io.File.sync never called }
   claim before io.File.resize(_, _) { io.File.sync never called }

@@ -24,11 +24,9 @@ fn change_file() {
   commit_to_file(pager)
 }
 
-fn recover() {
-  if io.exists("journal") {
-    var turn = Turn.wait(".", shared: false)
-    roll_back(edit turn)
-  }
+fn recover_file() {
+  var turn = Turn.wait(".", shared: false)
+  recover(edit turn)
 }
 
 // Leaves out the header and the sum page.
@@ -60,13 +58,13 @@ test "a power cut at any point leaves the old pages or the new ones" {
   var is_done = true
   change_file() catch _ { is_done = false }
   Disk.restart(each(0..10))
-  recover()
+  recover_file()
   expect first_bytes() == [1, 2, 1, 2] or (not is_done and first_bytes() == [1, 1, 1])
 }
 
 test "a commit that failed is undone to the byte" {
   fail_to_commit()
-  recover()
+  recover_file()
   expect io.read("graph") == pages_filled_with(1, 3) and not io.exists("journal")
 }
 
@@ -75,13 +73,13 @@ test "a damaged journal isn't used" {
   var bytes = io.read("journal")
   bytes[each(0, old_count_at, 5000, bytes.size - 1)] ^= 1
   io.save("journal", bytes)
-  expect recover() fails Damaged { problem: "its journal fails its checksum" }
+  expect recover_file() fails Damaged { problem: "its journal fails its checksum" }
 }
 
 test "a journal that's cut short isn't used" {
   fail_to_commit()
   io.save("journal", io.read("journal")[..each(0, head_size, 5000, head_size + entry_size + 4)])
-  expect recover() fails Damaged { problem: "its journal fails its checksum" }
+  expect recover_file() fails Damaged { problem: "its journal fails its checksum" }
 }
 
 // Returns the journal with this entry's page taken from another file.
@@ -94,7 +92,7 @@ fn with_other_page(journal: [u8], entry: Size, other: [u8]) -> List<u8> {
 test "a journal with a whole page from another commit isn't used" {
   fail_to_commit()
   io.save("journal", with_other_page(io.read("journal"), 2, pages_filled_with(9, 3)))
-  expect recover() fails Damaged { problem: "its journal fails its checksum" }
+  expect recover_file() fails Damaged { problem: "its journal fails its checksum" }
 }
 
 // A place in the journal: where an entry or a disk block starts, or any other byte.
@@ -118,7 +116,7 @@ test "a mix of two commits' journals is refused, and the file is left alone" (a:
   mixed = concat([own[..cuts[0]], other[cuts[0]..cuts[1]], own[cuts[1]..]])
   if mixed == own or mixed == other { return }
   io.save("journal", mixed)
-  expect recover() fails Damaged { problem: "its journal fails its checksum" }
+  expect recover_file() fails Damaged { problem: "its journal fails its checksum" }
   expect io.read("graph") == before
 }
 
@@ -126,7 +124,7 @@ test "a journal isn't used on a file that has been replaced" {
   fail_to_commit()
   other = pages_filled_with(9, each(3, 4, 5))  // The commit went from three pages to four.
   io.save("graph", other)
-  expect recover() fails Damaged { problem: "its journal is from another graph file" }
+  expect recover_file() fails Damaged { problem: "its journal is from another graph file" }
   expect io.read("graph") == other
 }
 
@@ -143,16 +141,16 @@ fn fail_to_rewrite(page_count: Size) {
 
 test "a large commit that failed is undone to the byte, whether it shrank the file or grew it" {
   fail_to_rewrite(each(100, 600))
-  recover()
+  recover_file()
   expect io.read("graph") == pages_filled_with(1, 300)
 }
 
 test "a recovery whose own sync fails can be run again" {
   fail_to_rewrite(each(100, 600))
   Disk.syncs_before_failure = 1  // This is for the journal's name.
-  expect recover() fails io.Error { path: "graph", .. }
+  expect recover_file() fails io.Error { path: "graph", .. }
   Disk.syncs_before_failure = none
-  recover()
+  recover_file()
   Disk.restart(each(0..3))
   expect io.read("graph") == pages_filled_with(1, 300) and not io.exists("journal")
 }

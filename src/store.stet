@@ -52,7 +52,7 @@ pub fn update<T: Owned, E>(
   claim never uses Stdout
   claim before journal.roll_back(_) { io.Folder.lock(shared: false) returned _ }
   claim before journal.commit(_, _) { io.Folder.lock(shared: false) returned _ }
-  claim before Pager.open(_, _, _) { recover returned _ }
+  claim before Pager.open(_, _, _) { journal.recover returned _ }
   claim if succeeds { journal.commit never failed }
 
   // The commit is skipped only if there's nothing to write.
@@ -69,7 +69,7 @@ pub fn update<T: Owned, E>(
     var pager = Pager.open(held.reopen(), image: image)
     result = f(edit pager)
     if pager.is_changed() {
-      commit(edit held, pager)
+      journal.commit(edit held, pager)
     } else {
       // The caller relies on what's there, and the last commit may have been killed before the
       // removal of its journal was safe.
@@ -79,14 +79,6 @@ pub fn update<T: Owned, E>(
 
     result
   })
-}
-
-// A commit that finds a second name after it has written is undone at once, for both folders.
-fn commit(edit turn: Turn, take pager: Pager) {
-  journal.commit(edit turn, pager) catch Refusal.second_name {
-    recover(edit turn)
-    fail Refusal.second_name
-  }
 }
 
 // A swap can look like another failure. A file that's copied over the graph file looks like damage,
@@ -107,14 +99,9 @@ fn noticing_swaps<T: Owned, E>(
 // The turn is exclusive.
 fn prepare(edit turn: Turn) {
   noticing_swaps(edit turn, (edit held) => {
-    recover(edit held)
+    journal.recover(edit held)
     upgrade(edit held)
   })
-}
-
-// In an exclusive turn, any journal is from a commit that has stopped.
-fn recover(edit turn: Turn) {
-  if turn.folder.exists(journal_name) { journal.roll_back(edit turn) }
 }
 
 fn needs_upgrade(turn: Turn) -> Bool { is_first_format(read_page(turn.file, 0)) }
@@ -129,5 +116,5 @@ fn upgrade(edit turn: Turn) {
   audit.check(edit pager)
   turn.check(:editing)
   compaction.compact(edit pager)
-  commit(edit turn, pager)
+  journal.commit(edit turn, pager)
 }
