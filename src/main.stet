@@ -5,7 +5,8 @@ import system
 import ./audit
 import ./compaction
 import ./glob { Glob }
-import ./graph { Batch, Change, Tally }
+import ./graph { Batch, Tally }
+import ./input { BadInput, Files, Given }
 import ./journal
 import ./layout
 import ./loose
@@ -15,7 +16,6 @@ import ./rack { Rack }
 import ./search { Everything, Filter }
 import ./store
 import ./turn { Refusal }
-import ./words
 
 // Keeps a word list in the folder LIST, as a graph that shares beginnings and endings.
 data Options { list: cli.File, command: Command }
@@ -34,13 +34,6 @@ type Command =
   | check  // check the whole file, and that no two states are equivalent
   | compact  // give back the file's free space now
 
-type Files = List<cli.FileOrDash> where it.size > 0
-
-data Given {
-  words: List<Text>,
-  from: cli.FileOrDash?,  // also take a word from each line of FILE
-}
-
 data Matching {
   loose: Bool,  // ignore case, accents, spaces and punctuation
 }
@@ -55,9 +48,6 @@ data Spelling {
 }
 
 Options is cli.Cli { list as "LIST", command as "COMMAND" }
-Given is cli.Cli { words as "WORD", from as "-f --from FILE" }
-
-data BadInput { message: Text }
 
 table Exit    | code: u8 {
   done        | 0
@@ -67,57 +57,10 @@ table Exit    | code: u8 {
   damaged     | 4
 }
 
-// Bytes that aren't UTF-8 arrive escaped as other letters, so this goes back to what was typed.
-// An older list may have a word that starts with a byte-order mark, so an argument can name one.
-fn parse_argument(argument: Str, is_adding: Bool = false) -> Text {
-  words.parse(system.raw_name_bytes(argument), allows_mark: not is_adding) catch problem {
-    fail BadInput { message: problem.message }
-  }
-}
-
-// Calls `f` on each line that isn't empty. The message about a bad one starts with `label`.
-fn each_line(file: cli.FileOrDash, label: Str, f: fn([u8]) fails words.Problem) {
-  var number = 0
-  io.reader_or_stdin(file.path()).each_line(line => {
-    number += 1
-    if not line.is_empty() { f(line) }
-  }) catch e {
-    fail BadInput {
-      message: match e {
-        words.Problem(problem) => "{label}line {number}: {problem.message}"
-        io.Error(error) => "{error}"
-      },
-    }
-  }
-}
-
-// All the input is read before the list is locked, so it can be piped from a search of that list.
-fn Given.each_word(self, is_adding: Bool, f: fn(take Text)) {
-  if @words.is_empty() and @from is none { fail BadInput { message: "give a WORD or --from FILE" } }
-  for word in @words { f(parse_argument(word, is_adding)) }
-  if @from is some(file) { each_line(file, label: "", line => f(words.parse(line))) }
-}
-
-fn Given.batch(self, is_wanted: Bool) -> Batch {
-  var changes = List<Change>()
-  @each_word(is_adding: is_wanted, word => changes.push(Change { word, is_wanted }))
-  Batch.of(changes)
-}
-
-fn read_changes(file: cli.FileOrDash, label: Str) -> Batch {
-  var changes = List<Change>()
-  each_line(file, label, line => changes.push(words.parse_change(line)))
-  Batch.of(changes)
-}
-
 // Every file is read before the list is opened, so a bad one leaves it alone.
 fn apply_files(list: Path, files: Files) {
-  if files.count(file => file.file() is none) > 1 {
-    fail BadInput { message: "standard input (-) can be given only once" }
-  }
-
-  labels = files.map(file => if files.size > 1 { "{file.text()}: " } else { "" })
-  edit_list(list, List.filled_by(files.size, i => read_changes(files[i], labels[i])), labels)
+  labels = files.map(file => input.label(file, among: files))
+  edit_list(list, input.read_batches(files), labels)
 }
 
 // This is all that `add`, `remove` and `apply` do with their words. Each batch has a label, which
@@ -161,8 +104,7 @@ fn edit_graph(edit pager: Pager, batches: [Batch]) -> List<Tally> {
 }
 
 fn test_words(list: Path, given: Given) -> Exit {
-  var asked = List<Text>()
-  given.each_word(is_adding: false, word => asked.push(word))
+  asked = given.all_words()
   answers = store.read(list, (edit pager) => asked.map(word => graph.has(edit pager, word)))
   io.with_stdout(
     print => for i, word in asked {
@@ -174,8 +116,7 @@ fn test_words(list: Path, given: Given) -> Exit {
 }
 
 fn test_guesses(list: Path, given: Given) -> Exit {
-  var guesses = List<Text>()
-  given.each_word(is_adding: false, guess => guesses.push(guess))
+  guesses = given.all_words()
   answers = store.read(list, (edit pager) => loose.matches(edit pager, guesses))
   io.with_stdout(print => for i, guess in guesses { print(answer_line(guess, answers[i])) })
 
@@ -233,8 +174,8 @@ fn run(list: Path, command: Command) -> Exit {
     :has(given, how) if how.loose => return test_guesses(list, given)
     :has(given, _) => return test_words(list, given)
     :list => _ = print_words(list, Everything {})  // An empty list is no failure.
-    :fill(text, how) => return fill_words(list, parse_argument(text), how)
-    :rack(text, how) => return spell_words(list, parse_argument(text), how)
+    :fill(text, how) => return fill_words(list, input.parse_argument(text), how)
+    :rack(text, how) => return spell_words(list, input.parse_argument(text), how)
     :clashes => return print_clashes(list)
     :stats => io.write_stdout(store.read(list, (edit pager) => describe(edit pager)))
     :compact => store.update(list, (edit pager) => compaction.compact(edit pager))

@@ -74,7 +74,7 @@ test "a byte-order mark may start a file, and doesn't become part of a word" wit
 test "a word with a mark can still be found and removed, in a list that has one" with scenarios {
   with_list("", () => {
     var older = graph.new()
-    changes = ["tap", "{mark}tap"].map(word => Change { word, is_wanted: true })
+    changes = ["tap", "{mark}tap"].map(word => graph.Change { word, is_wanted: true })
     _ = graph.apply(edit older, Batch.of(changes))
     write_file("answers/graph", older.into_bytes())
     expect run_command("answers has {mark}tap") == prints("yes {mark}tap\n")
