@@ -4,13 +4,13 @@ import io
 import system
 import ./audit
 import ./compaction
+import ./edits
 import ./glob { Glob }
-import ./graph { Batch, Tally }
+import ./graph
 import ./input { BadInput, Files, Given }
-import ./journal
 import ./layout
 import ./loose
-import ./pager { Damaged, Image, Pager, TooLarge, page_size }
+import ./pager { Damaged, Pager, TooLarge, page_size }
 import ./pattern { Pattern }
 import ./rack { Rack }
 import ./search { Everything, Filter }
@@ -55,52 +55,6 @@ table Exit    | code: u8 {
   bad_input   | 2
   file_failed | 3
   damaged     | 4
-}
-
-// Every file is read before the list is opened, so a bad one leaves it alone.
-fn apply_files(list: Path, files: Files) {
-  labels = files.map(file => input.label(file, among: files))
-  edit_list(list, input.read_batches(files), labels)
-}
-
-// This is all that `add`, `remove` and `apply` do with their words. Each batch has a label, which
-// starts its line of the report.
-fn edit_list(list: Path, batches: [Batch], labels: [Text] = [""], image: Image = Image {}) {
-  require labels.size == batches.size
-
-  // What's committed is the list that was opened, with just the batches' changes, and it's minimal.
-  claim before journal.commit(_, edited) {
-    every Pager.open returned opened {
-      if graph.goes_on(opened, edited) { is_right_edit(opened, edited, batches) }
-    }
-  }
-
-  // An edit isn't reported until it's safe.
-  claim before io.write_stdout(_) { store.update returned _ }
-
-  tallies = store.update(list, (edit pager) => edit_graph(edit pager, batches), image)
-  var lines = ""
-  for i, tally in tallies {
-    lines.add("{labels[i]}added {tally.added}, removed {tally.removed}\n")
-  }
-
-  io.write_stdout(system.raw_name_bytes(lines))  // A file's name needn't be UTF-8.
-}
-
-spec fn is_right_edit(before: Pager, after: Pager, batches: [Batch]) -> Bool {
-  graph.is_edited_in_order(before, after, batches)
-    and graph.is_minimal(after)
-    and graph.is_sound(after)
-}
-
-fn edit_graph(edit pager: Pager, batches: [Batch]) -> List<Tally> {
-  claim if succeeds and graph.goes_on(old pager, pager) { is_right_edit(old pager, pager, batches) }
-  claim if succeeds { graph.apply_in_order returned result }
-
-  tallies = graph.apply_in_order(edit pager, batches)
-  if compaction.is_due(edit pager) { compaction.compact(edit pager) }
-  proof if graph.goes_on(old pager, pager) { graph.sound_graphs_are_minimal(pager) }
-  tallies
 }
 
 fn test_words(list: Path, given: Given) -> Exit {
@@ -168,9 +122,9 @@ fn describe(edit pager: Pager) -> Text {
 fn run(list: Path, command: Command) -> Exit {
   match command {
     :create => store.create(list, graph.new())
-    :add(given) => edit_list(list, [given.batch(is_wanted: true)])
-    :remove(given) => edit_list(list, [given.batch(is_wanted: false)])
-    :apply(files) => apply_files(list, files)
+    :add(given) => edits.apply_one(list, given.batch(is_wanted: true))
+    :remove(given) => edits.apply_one(list, given.batch(is_wanted: false))
+    :apply(files) => edits.apply_files(list, files)
     :has(given, how) if how.loose => return test_guesses(list, given)
     :has(given, _) => return test_words(list, given)
     :list => _ = print_words(list, Everything {})  // An empty list is no failure.

@@ -75,7 +75,7 @@ test "a word with a mark can still be found and removed, in a list that has one"
   with_list("", () => {
     var older = graph.new()
     changes = ["tap", "{mark}tap"].map(word => graph.Change { word, is_wanted: true })
-    _ = graph.apply(edit older, Batch.of(changes))
+    _ = graph.apply(edit older, graph.Batch.of(changes))
     write_file("answers/graph", older.into_bytes())
     expect run_command("answers has {mark}tap") == prints("yes {mark}tap\n")
     expect run_command("answers remove {mark}tap") == prints("added 0, removed 1\n")
