@@ -1,20 +1,16 @@
 // These damage pages in memory, as a bug would, so no checksum gives the damage away.
 import system { FakeDisk }
 import ./compaction
-import ./graph { Batch, Change }
+import ./fixtures { graph_with, set_words }
+import ./graph
 import ./search { Everything }
 import ./state { StateId }
 
 with Fs, Disk, FileInfo, FileControl = FakeDisk.new()
 
-fn set_words(edit pager: Pager, words: [Text], is_wanted: Bool) {
-  _ = graph.apply(edit pager, Batch.of(words.map(word => Change { word, is_wanted })))
-}
-
 // Has the words "ax" and "by", and some free slots.
 fn sample() -> Pager {
-  var pager = graph.new()
-  set_words(edit pager, ["ax", "by", "cats"], true)
+  var pager = graph_with(["ax", "by", "cats"])
   set_words(edit pager, ["cats"], false)
   check(edit pager)
   pager

@@ -2,8 +2,7 @@ import io
 import random
 import system { FakeDisk }
 import ./audit
-import ./journal
-import ./turn { Turn }
+import ./fixtures { commit_to_file }
 import ./model { Spelling, fewest_states, spell }
 import ./slots
 
@@ -155,8 +154,7 @@ test "edits to a file of many pages, through a cache of one" {
 
     var pager = Pager.open(io.open("graph"), cache_pages: 1)
     apply_to_both(edit pager, edit words, changes)
-    var turn = Turn.wait(".", shared: false)
-    journal.commit(edit turn, pager)
+    commit_to_file(pager)
   }
 
   var saved = Pager.open(io.open("graph"), cache_pages: 1)

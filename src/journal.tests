@@ -1,4 +1,5 @@
 import system { FakeDisk }
+import ./fixtures { commit_to_file }
 
 with Fs, Disk, FileInfo, FileControl = FakeDisk.new()
 
@@ -9,11 +10,6 @@ fn pages_filled_with(value: u8, count: Size) -> List<u8> {
   }
 
   pager.into_bytes()
-}
-
-fn commit_to_file(take pager: Pager) {
-  var turn = Turn.wait(".", shared: false)
-  commit(edit turn, pager)
 }
 
 // Changes one of three pages, and adds a fourth.

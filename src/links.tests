@@ -4,7 +4,8 @@ import io
 import server/scenarios {
   CommandResult, check_concurrent, main_host, read_file_bytes, run_command, write_file,
 }
-import ./main { first_format, prints, refusal, second_format, second_journal, with_list }
+import ./fixtures { first_format, second_format, second_journal }
+import ./main { prints, refusal, with_list }
 import ./swaps { interrupt, most_operations }
 
 // This is `cp -al`.

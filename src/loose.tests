@@ -1,20 +1,13 @@
 import system { FakeDisk }
+import ./fixtures { graph_with }
 import ./glob { Glob }
-import ./graph { Batch, Change }
 import ./model { Phrase, Pieces, fills_loosely, key, spells, spells_with_all, write_phrase }
-import ./pager { Pager }
 import ./rack { Rack }
 
 with Fs, Disk, FileInfo, FileControl = FakeDisk.new()
 
-fn graph_of(words: [Text]) -> Pager {
-  var pager = graph.new()
-  _ = graph.apply(edit pager, Batch.of(words.map(word => Change { word, is_wanted: true })))
-  pager
-}
-
 fn found_by<F: Filter>(words: [Text], take inner: F) -> List<Text> {
-  var pager = graph_of(words)
+  var pager = graph_with(words)
   search.find(edit pager, new(inner))
 }
 
@@ -41,7 +34,7 @@ test "guesses match what a plain scan of the keys does" (
 ) {
   words = distinct_words(phrases)
   guesses = (asked + phrases.first_items(2)).map(phrase => write_phrase(phrase))
-  var pager = graph_of(words)
+  var pager = graph_with(words)
   expect matches(edit pager, guesses) == guesses.map(guess => {
     words.filter(word => if key(guess) == "" { word == guess } else { key(word) == key(guess) })
   })

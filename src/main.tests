@@ -4,6 +4,9 @@ import tasks
 import server/scenarios {
   CommandResult, check_all_or_nothing, check_concurrent, read_file_bytes, run_command, write_file,
 }
+import ./fixtures {
+  first_format, first_journal, graph_with, second_format, second_journal, with_old_page,
+}
 
 // Runs the scene on a machine where the list `answers` has these words.
 pub fn with_list(words: Str, scene: fn()) {
@@ -73,10 +76,7 @@ test "a byte-order mark may start a file, and doesn't become part of a word" wit
 
 test "a word with a mark can still be found and removed, in a list that has one" with scenarios {
   with_list("", () => {
-    var older = graph.new()
-    changes = ["tap", "{mark}tap"].map(word => graph.Change { word, is_wanted: true })
-    _ = graph.apply(edit older, graph.Batch.of(changes))
-    write_file("answers/graph", older.into_bytes())
+    write_file("answers/graph", graph_with(["tap", "{mark}tap"]).into_bytes())
     expect run_command("answers has {mark}tap") == prints("yes {mark}tap\n")
     expect run_command("answers remove {mark}tap") == prints("added 0, removed 1\n")
     expect run_command("answers list") == prints("tap\n")
@@ -206,12 +206,6 @@ test "a damaged list is reported" with scenarios {
     expect run_command("answers {each("has", "add", "remove")} tap")
       == refusal(4, "the list is damaged: page 4 fails its checksum")
   })
-}
-
-// Returns the file with one page as it was before.
-fn with_old_page(before: [u8], after: [u8], number: Size) -> List<u8> {
-  (start, end) = (number * pager.page_size, (number + 1) * pager.page_size)
-  concat([after[..start], before[start..end], after[end..]])
 }
 
 fn graph_file() -> List<u8> {
@@ -606,9 +600,6 @@ test "whatever fails, a new list is whole or missing" with scenarios {
   ]))
 }
 
-// The first release wrote this file, which has "café", "tap" and "top", and no sum pages.
-pub const first_format: [u8] = embed "golden/first_format.graph"
-
 fn with_first_format(scene: fn()) {
   with_list("", () => {
     write_file("answers/graph", first_format)
@@ -667,11 +658,6 @@ test "whatever fails, an upgrade keeps the words" with scenarios {
 test "two commands at once upgrade a list once" with scenarios {
   with_first_format(() => check_concurrent("answers list", "answers add tip", reads: readers))
 }
-
-// Earlier builds wrote these, as they added "tip" to "café", "tap" and "top".
-pub const second_format: [u8] = embed "golden/second_format.graph"
-const first_journal: [u8] = embed "golden/first_format.journal"
-pub const second_journal: [u8] = embed "golden/second_format.journal"
 
 test "a list that an earlier build wrote is read as it is, and can be edited" with scenarios {
   with_list("", () => {

@@ -1,6 +1,5 @@
 import system { FakeDisk }
-import ./journal
-import ./turn { Turn }
+import ./fixtures { commit_to_file, with_old_page }
 
 with Fs, Disk, FileInfo, FileControl = FakeDisk.new()
 
@@ -54,8 +53,7 @@ test "a page in the wrong place is reported" {
 fn change_page(before: [u8], number: Size) -> List<u8> {
   var pager = pager_on(before)
   pager.set32(number * page_size, 77)
-  var turn = Turn.wait(".", shared: false)
-  journal.commit(edit turn, pager)
+  commit_to_file(pager)
   io.read("graph")
 }
 
@@ -72,13 +70,12 @@ test "a page that's out of date is reported, at each level of checksums" {
     (513, "page 513 is from another commit than page 1"),
     (514, "page 514 is from another commit than page 513"),
   )
-  (start, end) = (stale * page_size, (stale + 1) * page_size)
-  mixed = concat([after[..start], before[start..end], after[end..]])
+  mixed = with_old_page(before, after, stale)
   expect read_every_page(mixed) fails Damaged(damage) and damage.problem == problem
 }
 
 test "a header that's out of date is reported before anything is read from it" {
-  mixed = concat([sample()[..page_size], change_page(sample(), 4)[page_size..]])
+  mixed = with_old_page(sample(), change_page(sample(), 4), 0)
   expect pager_on(mixed) fails Damaged { .. }
 }
 

@@ -1,6 +1,6 @@
 import system { FakeDisk }
 import ./choices { Choices }
-import ./graph { Batch, Change }
+import ./fixtures { graph_with }
 import ./model { Clue, Spelling, fills, spell, spells, spells_with_all, write_clue }
 import ./pattern { Pattern }
 import ./rack { Rack }
@@ -9,8 +9,7 @@ import ./slots
 with Fs, Disk, FileInfo, FileControl = FakeDisk.new()
 
 fn matches<F: Filter>(words: [Text], take filter: F) -> List<Text> {
-  var pager = graph.new()
-  _ = graph.apply(edit pager, Batch.of(words.map(word => Change { word, is_wanted: true })))
+  var pager = graph_with(words)
   find(edit pager, filter)
 }
 

@@ -1,6 +1,7 @@
 import file_details
 import system { FakeDisk }
 import tasks
+import ./fixtures { first_format }
 import ./graph
 
 with Fs, Disk, FileInfo, FileControl = FakeDisk.new()
@@ -16,8 +17,6 @@ test "a read-only list can be read, and not edited" {
   expect not read("answers", (edit pager) => graph.has(edit pager, "tap"))
   expect update("answers", (edit _) => {}) fails io.Error { reason: :denied, .. }
 }
-
-const first_format: [u8] = embed "golden/first_format.graph"
 
 test "a read-only list of the first format is refused, and left alone" {
   io.make_folders("answers")

@@ -3,7 +3,8 @@ import file_details
 import io
 import sim
 import server/scenarios { CommandResult, main_host, read_file_bytes, run_command, write_file }
-import ./main { first_format, prints, refusal, second_format, second_journal, with_list }
+import ./fixtures { first_format, second_format, second_journal }
+import ./main { prints, refusal, with_list }
 
 const replaced = "the list was replaced while this command was using it, so nothing was changed"
 
