@@ -1,12 +1,11 @@
 // These tests run the real main on lists that have more than one name.
 import file_details
 import io
-import server/scenarios {
-  CommandResult, check_concurrent, main_host, read_file_bytes, run_command, write_file,
+import server/scenarios { CommandResult, check_concurrent, main_host, run_command, write_file }
+import ./commands {
+  graph_of, has_file, interrupt, most_operations, prints, refusal, stop_an_edit, symlink, with_list,
 }
-import ./fixtures { first_format, second_format, second_journal }
-import ./main { prints, refusal, with_list }
-import ./swaps { interrupt, most_operations }
+import ./fixtures { first_format, second_format }
 
 // This is `cp -al`.
 fn snapshot(from: Path, to: Path) {
@@ -14,10 +13,6 @@ fn snapshot(from: Path, to: Path) {
     io.make_folders(to)
     for name in io.list_names(from) { file_details.make_hard_link("{from}/{name}", "{to}/{name}") }
   })
-}
-
-fn symlink(target: Path, at: Path) {
-  main_host().run_function(() => file_details.make_symlink(target, at))
 }
 
 const second_name = "the graph file has a second name (a hard link), so it can't be edited. "
@@ -31,23 +26,22 @@ const edits: List<Text> = ["add tip", "add tap", "remove tap", "apply -", "compa
 test "a list whose graph file has a second name can be read, and not edited" with scenarios {
   with_list("tap top", () => {
     snapshot("answers", "bob")
-    before = read_file_bytes("answers/graph")
+    before = graph_of("answers")
     name = each("answers", "bob")
     expect run_command("{name} {each(edits)}", input: "-tap") == refusal(3, second_name)
     expect run_command("{name} list") == prints("tap\ntop\n")
     expect run_command("{name} check") == prints("ok\n")
-    expect read_file_bytes("answers/graph") == before
+    expect graph_of("answers") == before
   })
 }
 
 test "a stopped edit is undone, even if the graph file has a second name" with scenarios {
   with_list("", () => {
-    write_file("answers/graph", second_format)
-    write_file("answers/journal", second_journal)
+    stop_an_edit()
     snapshot("answers", "bob")
     for name in ["bob", "answers"] {
       expect run_command("{name} list") == prints("café\ntap\ntop\n")
-      expect read_file_bytes("{name}/journal") is none
+      expect not has_file("{name}/journal")
     }
   })
 }
@@ -90,7 +84,7 @@ test "no command changes the list in another folder" with scenarios {
   graph = each(first_format, second_format)
   with_alias(each(Alias.all), graph, () => {
     _ = run_command("ann {each(edits + ["create", "list", "check"])}", input: "-tap")
-    expect read_file_bytes("ann/bob/graph") == copy graph
+    expect graph_of("ann/bob") == copy graph
     expect run_command("ann/bob has café tap top") == prints("yes café\nyes tap\nyes top\n")
   })
 }
@@ -104,14 +98,14 @@ test "two edits at once act as if one ran first, however each names the list" wi
 
 test "an edit isn't reported if a link is made at any point of it" with scenarios {
   with_list("tap", () => {
-    before = read_file_bytes("answers/graph")
+    before = graph_of("answers")
     (result, was_committed) = interrupt("answers add tip", each(1..=most_operations), () => {
       snapshot("answers", "bob")
-      read_file_bytes("answers/graph") != before and read_file_bytes("answers/journal") is none
+      graph_of("answers") != before and not has_file("answers/journal")
     }) else return
 
     expect result == refusal(3, second_name)
-    expect read_file_bytes("answers/journal") is none
+    expect not has_file("answers/journal")
 
     // If the snapshot has the edit's journal, reading it undoes the edit in both folders.
     for name in ["bob", "answers"] {

@@ -4,24 +4,14 @@ import tasks
 import server/scenarios {
   CommandResult, check_all_or_nothing, check_concurrent, read_file_bytes, run_command, write_file,
 }
+import ./commands {
+  damage_page, graph_of, has_file, key_searches, long_word, mark, prints, readers, refusal,
+  stop_an_edit, with_list, with_no_list,
+}
 import ./fixtures {
   first_format, first_journal, graph_with, second_format, second_journal, with_old_page,
 }
-
-// Runs the scene on a machine where the list `answers` has these words.
-pub fn with_list(words: Str, scene: fn()) {
-  scenarios.run(main, autostart: false, () => {
-    expect run_command("answers create") == CommandResult {}
-    expect run_command("answers add -f -", input: words.replace(" ", "\n")).exit_code == 0
-    scene()
-  })
-}
-
-pub fn prints(stdout: Str) -> CommandResult { CommandResult { stdout } }
-
-pub fn refusal(exit_code: u8, message: Str) -> CommandResult {
-  CommandResult { exit_code, stderr: "wordgraph: {message}\n" }
-}
+import ./pager
 
 test "words are added, removed and tested" with scenarios {
   with_list("tap top", () => {
@@ -57,7 +47,6 @@ test "a file of answers is loaded, revised and searched, and a space at a word's
   })
 }
 
-const mark = "\u{feff}"
 const marked = "a word can't start with a byte-order mark"
 
 test "a byte-order mark may start a file, and doesn't become part of a word" with scenarios {
@@ -117,14 +106,14 @@ test "a word that was added is the same word when it's printed and read back" (l
 
 test "an edit that has a bad word, or nothing to do, leaves the file alone" with scenarios {
   with_list("tap", () => {
-    before = read_file_bytes("answers/graph")
+    before = graph_of("answers")
     expect run_command("answers add -f -", input: "a\n\nb\t5\n")
       == refusal(2, "line 3: a word can't have a control character, such as a tab")
     expect run_command("answers remove tap ''") == refusal(2, "a word can't be empty")
     expect run_command("answers add") == refusal(2, "give a WORD or --from FILE")
     expect run_command("answers add -f gone") == refusal(2, `"gone": no such file or folder`)
     expect run_command("answers add tap") == prints("added 0, removed 0\n")
-    expect read_file_bytes("answers/graph") == before
+    expect graph_of("answers") == before
   })
 }
 
@@ -171,7 +160,7 @@ test "a new list isn't made beside another's journal" with scenarios {
   with_list("", () => {
     write_file("other/journal", first_journal)
     expect run_command("other create") == refusal(3, `"other/journal": it already exists`)
-    expect read_file_bytes("other/graph") is none
+    expect not has_file("other/graph")
   })
 }
 
@@ -182,7 +171,7 @@ test "a damaged journal, or another file's, is refused and left alone" with scen
     expect run_command("answers has old precious")
       == CommandResult { exit_code: 1, stdout: "yes old\nno precious\n" }
 
-    before = graph_file()
+    before = graph_of("answers")
     (stray, problem) = each<(List<u8>, Text)>(
       (copy "not a journal\n".bytes, "fails its checksum"),
       (copy second_journal, "is from another graph file"),
@@ -194,32 +183,26 @@ test "a damaged journal, or another file's, is refused and left alone" with scen
         == refusal(4, "the list is damaged: its journal {problem}")
     }
 
-    expect graph_file() == before and read_file_bytes("answers/journal") == stray
+    expect graph_of("answers") == before and read_file_bytes("answers/journal") == stray
   })
 }
 
 test "a damaged list is reported" with scenarios {
   with_list("tap", () => {
-    var bytes = read_file_bytes("answers/graph") else panic("the list was created")
-    bytes[4 * pager.page_size + 10] ^= 1
-    write_file("answers/graph", bytes)
+    damage_page(4)
     expect run_command("answers {each("has", "add", "remove")} tap")
       == refusal(4, "the list is damaged: page 4 fails its checksum")
   })
 }
 
-fn graph_file() -> List<u8> {
-  read_file_bytes("answers/graph") else panic("the list was created")
-}
-
 test "a page that's out of date is reported, and packing doesn't hide it" with scenarios {
   with_list("tap top", () => {
-    before = graph_file()
+    before = graph_of("answers")
     _ = run_command("answers apply -", input: "+tip\n-tap\n")
 
     // These are the header, the sum page and the page of states.
     (stale, reported, recorder) = each((0, 1, 0), (1, 1, 0), (4, 4, 1))
-    mixed = with_old_page(before, graph_file(), stale)
+    mixed = with_old_page(before, graph_of("answers"), stale)
     write_file("answers/graph", mixed)
     commands: List<Text> = ["list", "has tap", "fill t?p", "rack tap", "add a", "compact", "check"]
     for command in commands + key_searches {
@@ -229,7 +212,7 @@ test "a page that's out of date is reported, and packing doesn't hide it" with s
       )
     }
 
-    expect graph_file() == mixed
+    expect graph_of("answers") == mixed
   })
 }
 
@@ -326,12 +309,12 @@ test "a loose guess is answered with each word that has its key" with scenarios 
 
 test "edits refuse --loose" with scenarios {
   with_list("tap", () => {
-    before = graph_file()
+    before = graph_of("answers")
     edit_command =
       each("add --loose top", "remove --loose tap", "apply --loose -", "compact --loose")
     result = run_command("answers {edit_command}", input: "-tap\n")
     expect result.exit_code == 2 and result.stdout == "" and result.stderr.contains("--loose")
-    expect graph_file() == before
+    expect graph_of("answers") == before
   })
 }
 
@@ -410,16 +393,13 @@ test "stats gives the totals, and check passes" with scenarios {
   })
 }
 
-// Its 1,000 states fill four pages.
-fn long_word() -> Text { "z".repeat(1000) }
-
 test "the file shrinks by itself once over a quarter of it is free" with scenarios {
   with_list("tap {long_word()}", () => {
     expect run_command("answers stats").stdout.contains("file bytes 32768\n")
     expect run_command("answers remove {long_word()}") == prints("added 0, removed 1\n")
     expect run_command("answers stats")
       == prints("words 1\nstates 4\nfile bytes 20480\nfree bytes 0\n")
-    expect read_file_bytes("answers/graph")?.size == 20480
+    expect graph_of("answers").size == 20480
     expect run_command("answers list") == prints("tap\n")
   })
 }
@@ -427,9 +407,7 @@ test "the file shrinks by itself once over a quarter of it is free" with scenari
 test "a loose search reads only the pages that it needs" with scenarios {
   with_list("Tap {long_word()}", () => {
     // This page has only states from the middle of the long word.
-    var bytes = graph_file()
-    bytes[5 * pager.page_size + 10] ^= 1
-    write_file("answers/graph", bytes)
+    damage_page(5)
     expect run_command("answers has --loose TAP") == prints("yes TAP\tTap\n")
     expect run_command("answers fill --loose {each("?a?", "t*", "[^z]*")}") == prints("Tap\n")
     expect run_command("answers rack --loose pat?") == prints("Tap\n")
@@ -506,7 +484,7 @@ test "a file's name is printed as it was given" with scenarios {
 
 test "one bad file refuses them all, even those before it" with scenarios {
   with_list("tap", () => {
-    before = graph_file()
+    before = graph_of("answers")
     write_file("good", "+tip\n-tap\n")
     write_file("typo", "+top\n\ntep\n")
     (files, message) = each(
@@ -520,21 +498,20 @@ test "one bad file refuses them all, even those before it" with scenarios {
     )
 
     expect run_command("answers apply {files}", input: "+\n") == refusal(2, message)
-    expect graph_file() == before
+    expect graph_of("answers") == before
   })
 }
 
 test "damage that only a later file meets leaves the earlier ones unapplied" with scenarios {
   with_list("tap {long_word()}", () => {
     // The first file's edit doesn't need this page, as the last line shows.
-    var bytes = graph_file()
-    bytes[6 * pager.page_size + 10] ^= 1
-    write_file("answers/graph", bytes)
+    damage_page(6)
+    before = graph_of("answers")
     write_file("first", "-tap")
     write_file("second", "-{long_word()}")
     expect run_command("answers apply first second")
       == refusal(4, "the list is damaged: page 6 fails its checksum")
-    expect graph_file() == bytes
+    expect graph_of("answers") == before
     expect run_command("answers apply first") == prints("added 0, removed 1\n")
   })
 }
@@ -566,9 +543,6 @@ test "several files do and print what each would alone, in turn" (rounds: Rounds
   })
 }
 
-// `stats` shows whether the graph is still minimal, and `check` shows the rest of the file.
-const readers: List<Text> = ["answers list", "answers stats", "answers check"]
-
 test "whatever fails, an edit in place is all or nothing" with scenarios {
   with_list(
     "tap top",
@@ -595,9 +569,7 @@ test "whatever fails, an edit that shrinks the file is all or nothing" with scen
 }
 
 test "whatever fails, a new list is whole or missing" with scenarios {
-  scenarios.run(main, autostart: false, () => check_all_or_nothing("answers create", reads: [
-    "answers stats",
-  ]))
+  with_no_list(() => check_all_or_nothing("answers create", reads: ["answers stats"]))
 }
 
 fn with_first_format(scene: fn()) {
@@ -610,19 +582,12 @@ fn with_first_format(scene: fn()) {
 test "any command upgrades a list of the first format" with scenarios {
   with_first_format(() => {
     expect run_command("answers {each("has tap", "add tap", "check")}").exit_code == 0
-    expect graph_file().starts_with("WRDGRPH2")
+    expect graph_of("answers").starts_with("WRDGRPH2")
     expect run_command("answers add tip") == prints("added 1, removed 0\n")
     expect run_command("answers list") == prints("café\ntap\ntip\ntop\n")
     expect run_command("answers check") == prints("ok\n")
   })
 }
-
-const key_searches: List<Text> = [
-  "has --loose TIP",
-  "fill --loose T?P*",
-  "rack --loose --all P-T-?",
-  "clashes",
-]
 
 test "a search by keys upgrades a list of the first format" with scenarios {
   with_first_format(() => {
@@ -634,7 +599,7 @@ test "a search by keys upgrades a list of the first format" with scenarios {
     )
 
     expect run_command("answers {command}") == expected
-    expect graph_file().starts_with("WRDGRPH2")
+    expect graph_of("answers").starts_with("WRDGRPH2")
   })
 }
 
@@ -647,7 +612,7 @@ test "a list of the first format with a page out of date isn't upgraded" with sc
     page.store_le32(pager.usable_size, crc.crc32c(2, page[..pager.usable_size]))
     write_file("answers/graph", stale)
     expect run_command("answers {each("list", "compact")}").exit_code == 4
-    expect graph_file() == stale
+    expect graph_of("answers") == stale
   })
 }
 
@@ -664,7 +629,7 @@ test "a list that an earlier build wrote is read as it is, and can be edited" wi
     write_file("answers/graph", second_format)
     expect run_command("answers list") == prints("café\ntap\ntip\ntop\n")
     expect run_command("answers check") == prints("ok\n")
-    expect graph_file() == second_format
+    expect graph_of("answers") == second_format
     expect run_command("answers add taps") == prints("added 1, removed 0\n")
     expect run_command("answers check") == prints("ok\n")
   })
@@ -672,8 +637,7 @@ test "a list that an earlier build wrote is read as it is, and can be edited" wi
 
 test "a commit that an earlier build didn't finish is undone" with scenarios {
   with_list("", () => {
-    write_file("answers/graph", second_format)
-    write_file("answers/journal", each(first_journal, second_journal))
+    stop_an_edit(each(first_journal, second_journal))
     expect run_command("answers list") == prints("café\ntap\ntop\n")
     expect run_command("answers check") == prints("ok\n")
   })
@@ -681,11 +645,10 @@ test "a commit that an earlier build didn't finish is undone" with scenarios {
 
 test "a search by keys undoes an unfinished commit first" with scenarios {
   with_list("", () => {
-    write_file("answers/graph", second_format)
-    write_file("answers/journal", second_journal)
+    stop_an_edit()
     result = run_command("answers {each(key_searches)}")
     expect result.stderr == "" and not result.stdout.contains("tip")
-    expect read_file_bytes("answers/journal") is none
+    expect not has_file("answers/journal")
   })
 }
 

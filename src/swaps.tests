@@ -1,10 +1,11 @@
 // These tests replace a list while the real main is using it.
 import file_details
 import io
-import sim
-import server/scenarios { CommandResult, main_host, read_file_bytes, run_command, write_file }
-import ./fixtures { first_format, second_format, second_journal }
-import ./main { prints, refusal, with_list }
+import server/scenarios { CommandResult, main_host, run_command, write_file }
+import ./commands {
+  graph_of, has_file, interrupt, most_operations, prints, refusal, stop_an_edit, symlink, with_list,
+}
+import ./fixtures { first_format }
 
 const replaced = "the list was replaced while this command was using it, so nothing was changed"
 
@@ -52,16 +53,6 @@ fn Swap.make(self) {
   })
 }
 
-pub const most_operations = 150
-
-// Runs the command, and calls `f` just before this one of its file operations. Returns none if it
-// doesn't have that many.
-pub fn interrupt<T>(command: Str, operation: Int, f: concurrent fn() -> T) -> (CommandResult, T)? {
-  (result, found) = sim.pause_at_file_operation(operation, 1m, () => run_command(command), _ => f())
-  if operation == most_operations { expect found is none }  // So no operation was left out.
-  (result, try found)
-}
-
 // Each way for a command to write to a list of "café", "tap" and "top".
 table Writer       | command: Str | output: Str            | new_words: Str {
   add              | "add zip"    | "added 1, removed 0\n" | "zip\n"
@@ -78,19 +69,14 @@ const old_words = "café\ntap\ntop\n"
 fn with_two_lists(writer: Writer, scene: fn()) {
   with_list("café tap top", () => {
     if writer is :upgrade | :upgrade_and_add { write_file("answers/graph", first_format) }
-    if writer is :recovery | :recovery_and_add {
-      write_file("answers/graph", second_format)
-      write_file("answers/journal", second_journal)
-    }
+    if writer is :recovery | :recovery_and_add { stop_an_edit() }
 
     expect run_command("new create") == CommandResult {}
     expect run_command("new add precious").exit_code == 0
-    main_host().run_function(() => file_details.make_symlink("answers", at: "current"))
+    symlink("answers", at: "current")
     scene()
   })
 }
-
-fn graph_of(list: Str) -> List<u8>? { read_file_bytes("{list}/graph") }
 
 test "whenever a list is replaced, a command changes one whole list or neither" with scenarios {
   (writer, swap) = (each(Writer.all), each(Swap.all))
@@ -100,8 +86,7 @@ test "whenever a list is replaced, a command changes one whole list or neither" 
       "current {writer.command}",
       each(1..=most_operations),
       () => {
-        progress =
-          (read_file_bytes("answers/journal") is not none, graph_of("answers") != old_graph)
+        progress = (has_file("answers/journal"), graph_of("answers") != old_graph)
         swap.make()
         progress
       },
@@ -149,7 +134,7 @@ test "whenever a list is taken away, the one that's put there after the command 
     if result == refusal(3, "there's no list there, and only `create` makes one") { return }
 
     expect result == prints(writer.output) or result == refusal(3, replaced)
-    write_file("answers/graph", new_graph else panic("the list was created"))
+    write_file("answers/graph", new_graph)
     expect run_command("answers list") == prints("precious\n")
     expect graph_of("answers") == new_graph
   })
@@ -196,6 +181,6 @@ test "whenever its folder is replaced, create makes one list or none" with scena
       or result == refusal(3, `"current/graph": it already exists`)
     expect graph_of(swap.new_list) == new_graph
     if swap.old_list.is_empty() { return }
-    expect (graph_of(swap.old_list) is none) == (result.exit_code == 3)
+    expect has_file("{swap.old_list}/graph") == (result.exit_code != 3)
   })
 }
