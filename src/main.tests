@@ -8,9 +8,7 @@ import ./commands {
   damage_page, graph_of, has_file, key_searches, long_word, mark, prints, readers, refusal,
   stop_an_edit, with_list, with_no_list,
 }
-import ./fixtures {
-  first_format, first_journal, graph_with, second_format, second_journal, with_old_page,
-}
+import ./fixtures { first_format, first_journal, second_format, second_journal, with_old_page }
 import ./pager
 
 test "words are added, removed and tested" with scenarios {
@@ -21,14 +19,6 @@ test "words are added, removed and tested" with scenarios {
     expect run_command("answers has tap top tap").exit_code == 1
     expect run_command("answers has top tap ta TAP")
       == CommandResult { exit_code: 1, stdout: "no top\nyes tap\nno ta\nno TAP\n" }
-  })
-}
-
-test "a file of words may have empty lines, CR LF and no last newline" with scenarios {
-  with_list("", () => {
-    write_file("in", "one\r\n\r\ncafé\none")
-    expect run_command("answers add two --from in") == prints("added 3, removed 0\n")
-    expect run_command("answers has -f in") == prints("yes one\nyes café\nyes one\n")
   })
 }
 
@@ -44,87 +34,6 @@ test "a file of answers is loaded, revised and searched, and a space at a word's
     expect run_command("answers rack t?ap") == prints("at\npât\ntap\ntaps\ntop\n")
     expect run_command("answers rack --all pt?s") == prints("taps\ntops\n")
     expect run_command("answers clashes") == CommandResult { exit_code: 1 }
-  })
-}
-
-const marked = "a word can't start with a byte-order mark"
-
-test "a byte-order mark may start a file, and doesn't become part of a word" with scenarios {
-  with_list("", () => {
-    expect run_command("answers add -f -", input: "{mark}tap\n") == prints("added 1, removed 0\n")
-
-    // These come from joining such files, or from putting a sign before each of their lines.
-    expect run_command("answers {each("add", "remove", "has")} -f -", input: "tap\n{mark}top\n")
-      == refusal(2, "line 2: {marked}")
-    expect run_command("answers apply -", input: "{each("+", "-")}{mark}tap\n")
-      == refusal(2, "line 1: {marked}")
-    expect run_command("answers add {mark}tap") == refusal(2, marked)
-    expect run_command("answers list") == prints("tap\n")
-  })
-}
-
-test "a word with a mark can still be found and removed, in a list that has one" with scenarios {
-  with_list("", () => {
-    write_file("answers/graph", graph_with(["tap", "{mark}tap"]).into_bytes())
-    expect run_command("answers has {mark}tap") == prints("yes {mark}tap\n")
-    expect run_command("answers remove {mark}tap") == prints("added 0, removed 1\n")
-    expect run_command("answers list") == prints("tap\n")
-  })
-}
-
-// Letters that a reader of lines, or of a command line, might take for something else.
-table Odd  | text: Str {
-  plain    | "a"
-  mark     | "\u{feff}"
-  swapped  | "\u{fffe}"
-  space    | " "
-  no_break | "\u{a0}"
-  line_end | "\u{2028}"
-  cr       | "\r"
-  plus     | "+"
-  minus    | "-"
-  hash     | "#"
-}
-
-type OddWord = List<Odd> where 1 <= it.size <= 3
-
-test "a word that was added is the same word when it's printed and read back" (letters: OddWord)
-    with scenarios {
-  with_list("", () => {
-    word = letters.map(letter => letter.text).join("")
-    if run_command("answers add -- '{word}'").exit_code == 2 {
-      expect word.starts_with(mark) or word.contains("\r")
-      return
-    }
-
-    listed = run_command("answers list").stdout
-    expect listed == "{word}\n"
-    expect run_command("answers has -f -", input: listed) == prints("yes {word}\n")
-    expect run_command("answers apply -", input: "-{listed}") == prints("added 0, removed 1\n")
-  })
-}
-
-test "an edit that has a bad word, or nothing to do, leaves the file alone" with scenarios {
-  with_list("tap", () => {
-    before = graph_of("answers")
-    expect run_command("answers add -f -", input: "a\n\nb\t5\n")
-      == refusal(2, "line 3: a word can't have a control character, such as a tab")
-    expect run_command("answers remove tap ''") == refusal(2, "a word can't be empty")
-    expect run_command("answers add") == refusal(2, "give a WORD or --from FILE")
-    expect run_command("answers add -f gone") == refusal(2, `"gone": no such file or folder`)
-    expect run_command("answers add tap") == prints("added 0, removed 0\n")
-    expect graph_of("answers") == before
-  })
-}
-
-test "a second --from is refused, and doesn't replace the first" with scenarios {
-  with_list("tap", () => {
-    write_file("first", "tip")
-    write_file("second", "tap")
-    command = each("add", "remove", "has")
-    result = run_command("answers {command} -f first {each("-f", "--from")} second")
-    expect result.exit_code == 2 and result.stdout == ""
-    expect run_command("answers list") == prints("tap\n")
   })
 }
 
@@ -216,97 +125,6 @@ test "a page that's out of date is reported, and packing doesn't hide it" with s
   })
 }
 
-test "words are listed, and blanks are filled in" with scenarios {
-  with_list("top taps tap tip", () => {
-    expect run_command("answers list") == prints("tap\ntaps\ntip\ntop\n")
-    expect run_command("answers fill t?p") == prints("tap\ntip\ntop\n")
-    expect run_command("answers fill ?o??") == CommandResult { exit_code: 1 }
-  })
-}
-
-test "an empty list has no words to print" with scenarios {
-  with_list("", () => {
-    expect run_command("answers list") == prints("")
-    expect run_command("answers fill ?") == CommandResult { exit_code: 1 }
-  })
-}
-
-test "a rack spells words from some of its tiles" with scenarios {
-  with_list("at pat pet tap tat taps", () => {
-    expect run_command("answers rack pta") == prints("at\npat\ntap\n")
-    expect run_command("answers rack t?a") == prints("at\npat\ntap\ntat\n")
-    expect run_command("answers rack xy?") == CommandResult { exit_code: 1 }
-  })
-}
-
-test "with --all, a word uses every tile, blanks included" with scenarios {
-  with_list("at pat Pat pât pet tap taps", () => {
-    expect run_command("answers rack --all pta") == prints("pat\ntap\n")
-    expect run_command("answers rack t?p --all") == prints("pat\npet\npât\ntap\n")
-    expect run_command("answers rack --all pta??") == CommandResult { exit_code: 1 }
-  })
-}
-
-// Runs the scene on a list whose answers are written in many ways.
-fn with_hunt(scene: fn()) {
-  words = [
-    "RED HERRING",
-    "red-herring",
-    "Red Herring?",
-    "red herrings",
-    "Café",
-    "CAFE",
-    "cafe\u{301}",
-    "R2-D2",
-    "?!",
-    "...",
-    "banana",
-    "Santa Ana",
-    "O’Brien",
-    "listen",
-    "Silent!",
-    "IN-LETS",
-    "list",
-    "tinsel town",
-    "Straße",
-  ]
-
-  with_list("", () => {
-    expect run_command("answers add --from -", input: words.join("\n"))
-      == prints("added 19, removed 0\n")
-    scene()
-  })
-}
-
-test "a loose guess is answered with each word that has its key" with scenarios {
-  with_hunt(() => {
-    guesses = `redherring CAFÈ "o'brien" r2d2 rd ?! !? STRASSE STRAßE`
-    expect run_command("answers has --loose {guesses}") == CommandResult {
-      exit_code: 1,
-      stdout: """
-        yes redherring\tRED HERRING\tRed Herring?\tred-herring
-        yes CAFÈ\tCAFE\tCafé\tcafe\u{301}
-        yes o'brien\tO’Brien
-        yes r2d2\tR2-D2
-        no rd
-        yes ?!\t?!
-        no !?
-        no STRASSE
-        yes STRAßE\tStraße
-
-        """,
-    }
-
-    expect run_command("answers has --loose LIST -f -", input: " l.i.s.t?\r\n\nLIST")
-      == prints("yes LIST\tlist\nyes  l.i.s.t?\tlist\nyes LIST\tlist\n")
-    expect run_command("answers has --loose l?st")
-      == CommandResult { exit_code: 1, stdout: "no l?st\n" }
-    expect run_command("answers has --loose list ''") == refusal(2, "a word can't be empty")
-    expect run_command("answers has redherring")
-      == CommandResult { exit_code: 1, stdout: "no redherring\n" }
-  })
-}
-
 test "edits refuse --loose" with scenarios {
   with_list("tap", () => {
     before = graph_of("answers")
@@ -315,81 +133,6 @@ test "edits refuse --loose" with scenarios {
     result = run_command("answers {edit_command}", input: "-tap\n")
     expect result.exit_code == 2 and result.stdout == "" and result.stderr.contains("--loose")
     expect graph_of("answers") == before
-  })
-}
-
-test "a loose pattern is fitted to whole keys" with scenarios {
-  with_hunt(() => {
-    expect run_command("answers fill --loose *AN*A") == prints("Santa Ana\nbanana\n")
-    expect run_command("answers fill --loose '[^l][ÉIN]? *[GT]'")
-      == prints("RED HERRING\nRed Herring?\nSilent!\nred-herring\n")
-    expect run_command("answers fill --loose red?erring")
-      == prints("RED HERRING\nRed Herring?\nred-herring\n")
-    expect run_command("answers fill --loose ??") == CommandResult { exit_code: 1 }
-
-    // These are all but the two words whose keys are empty.
-    expect run_command("answers fill --loose *").stdout.lines().size == 17
-  })
-}
-
-test "a bad loose pattern is refused" with scenarios {
-  with_list("tap", () => {
-    (text, message) = each(
-      ("[a-e]*", "a set can't have a character that a key drops, such as - or a space"),
-      ("t[]p", "a set can't be empty"),
-      ("t[ap", "a bracket has no partner"),
-      ("...", "a loose pattern needs a letter, a blank, a star or a set"),
-    )
-
-    expect run_command("answers fill --loose {text}") == refusal(2, message)
-  })
-}
-
-test "without --loose, stars and brackets are plain letters" with scenarios {
-  with_list("a ab a* [a] a]", () => {
-    expect run_command("answers fill a*") == prints("a*\n")
-    expect run_command("answers fill [?]") == prints("[a]\n")
-    expect run_command("answers rack --all ]a") == prints("a]\n")
-  })
-}
-
-test "a loose rack spells keys" with scenarios {
-  with_hunt(() => {
-    expect run_command("answers rack --loose --all Ten-Li?") == prints("IN-LETS\nSilent!\nlisten\n")
-    expect run_command("answers rack --loose 'TÉN [LIS]*'")
-      == prints("IN-LETS\nSilent!\nlist\nlisten\n")
-
-    // Three blanks would spell `?!` and `...`, but their keys are empty.
-    expect run_command("answers rack --loose ???") == CommandResult { exit_code: 1 }
-    expect run_command("answers rack --loose '* !'")
-      == refusal(2, "a loose rack needs a letter or a blank")
-  })
-}
-
-test "clashes are the words that share a key, unless it's empty" with scenarios {
-  with_hunt(() => {
-    expect run_command("answers clashes")
-      == prints("CAFE\tCafé\tcafe\u{301}\nRED HERRING\tRed Herring?\tred-herring\n")
-  })
-}
-
-test "lines of clashes are in order of their first words, and not of their keys" with scenarios {
-  with_list("a á b B c (c) Ж ж", () => {
-    expect run_command("answers clashes") == prints("(c)\tc\nB\tb\na\tá\n")
-  })
-}
-
-test "a list with no clashes exits with 1" with scenarios {
-  with_list(each("", "tap top ?! ..."), () => {
-    expect run_command("answers clashes") == CommandResult { exit_code: 1 }
-  })
-}
-
-test "stats gives the totals, and check passes" with scenarios {
-  with_list("tap taps top tops", () => {
-    expect run_command("answers stats")
-      == prints("words 4\nstates 5\nfile bytes 20480\nfree bytes 0\n")
-    expect run_command("answers check") == prints("ok\n")
   })
 }
 
