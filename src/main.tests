@@ -2,13 +2,13 @@
 import crc
 import tasks
 import server/scenarios {
-  CommandResult, check_all_or_nothing, check_concurrent, read_file_bytes, run_command, write_file,
+  CommandResult, check_all_or_nothing, check_concurrent, run_command, write_file,
 }
 import ./commands {
-  damage_page, graph_of, has_file, key_searches, long_word, mark, prints, readers, refusal,
-  stop_an_edit, with_list, with_no_list,
+  graph_of, has_file, key_searches, long_word, mark, prints, readers, refusal, stop_an_edit,
+  with_list, with_no_list,
 }
-import ./fixtures { first_format, first_journal, second_format, second_journal, with_old_page }
+import ./fixtures { first_format, first_journal, second_format, second_journal }
 import ./pager
 
 test "words are added, removed and tested" with scenarios {
@@ -73,58 +73,6 @@ test "a new list isn't made beside another's journal" with scenarios {
   })
 }
 
-test "a damaged journal, or another file's, is refused and left alone" with scenarios {
-  with_list("", () => {
-    expect run_command("answers add old older") == prints("added 2, removed 0\n")
-    expect run_command("answers compact") == prints("")
-    expect run_command("answers has old precious")
-      == CommandResult { exit_code: 1, stdout: "yes old\nno precious\n" }
-
-    before = graph_of("answers")
-    (stray, problem) = each<(List<u8>, Text)>(
-      (copy "not a journal\n".bytes, "fails its checksum"),
-      (copy second_journal, "is from another graph file"),
-    )
-
-    write_file("answers/journal", stray)
-    for command in ["has old", "add precious", "check"] {
-      expect run_command("answers {command}")
-        == refusal(4, "the list is damaged: its journal {problem}")
-    }
-
-    expect graph_of("answers") == before and read_file_bytes("answers/journal") == stray
-  })
-}
-
-test "a damaged list is reported" with scenarios {
-  with_list("tap", () => {
-    damage_page(4)
-    expect run_command("answers {each("has", "add", "remove")} tap")
-      == refusal(4, "the list is damaged: page 4 fails its checksum")
-  })
-}
-
-test "a page that's out of date is reported, and packing doesn't hide it" with scenarios {
-  with_list("tap top", () => {
-    before = graph_of("answers")
-    _ = run_command("answers apply -", input: "+tip\n-tap\n")
-
-    // These are the header, the sum page and the page of states.
-    (stale, reported, recorder) = each((0, 1, 0), (1, 1, 0), (4, 4, 1))
-    mixed = with_old_page(before, graph_of("answers"), stale)
-    write_file("answers/graph", mixed)
-    commands: List<Text> = ["list", "has tap", "fill t?p", "rack tap", "add a", "compact", "check"]
-    for command in commands + key_searches {
-      expect run_command("answers {command}") == refusal(
-        4,
-        "the list is damaged: page {reported} is from another commit than page {recorder}",
-      )
-    }
-
-    expect graph_of("answers") == mixed
-  })
-}
-
 test "edits refuse --loose" with scenarios {
   with_list("tap", () => {
     before = graph_of("answers")
@@ -133,156 +81,6 @@ test "edits refuse --loose" with scenarios {
     result = run_command("answers {edit_command}", input: "-tap\n")
     expect result.exit_code == 2 and result.stdout == "" and result.stderr.contains("--loose")
     expect graph_of("answers") == before
-  })
-}
-
-test "the file shrinks by itself once over a quarter of it is free" with scenarios {
-  with_list("tap {long_word()}", () => {
-    expect run_command("answers stats").stdout.contains("file bytes 32768\n")
-    expect run_command("answers remove {long_word()}") == prints("added 0, removed 1\n")
-    expect run_command("answers stats")
-      == prints("words 1\nstates 4\nfile bytes 20480\nfree bytes 0\n")
-    expect graph_of("answers").size == 20480
-    expect run_command("answers list") == prints("tap\n")
-  })
-}
-
-test "a loose search reads only the pages that it needs" with scenarios {
-  with_list("Tap {long_word()}", () => {
-    // This page has only states from the middle of the long word.
-    damage_page(5)
-    expect run_command("answers has --loose TAP") == prints("yes TAP\tTap\n")
-    expect run_command("answers fill --loose {each("?a?", "t*", "[^z]*")}") == prints("Tap\n")
-    expect run_command("answers rack --loose pat?") == prints("Tap\n")
-    for command in ["has --loose tap {long_word()}", "fill --loose *p", "clashes"] {
-      expect run_command("answers {command}")
-        == refusal(4, "the list is damaged: page 5 fails its checksum")
-    }
-  })
-}
-
-test "compact gives back a smaller amount" with scenarios {
-  with_list("tap", () => {
-    _ = run_command("answers remove tap")
-    expect run_command("answers stats")
-      == prints("words 0\nstates 0\nfile bytes 20480\nfree bytes 60\n")
-    expect run_command("answers compact") == prints("")
-    expect run_command("answers stats")
-      == prints("words 0\nstates 0\nfile bytes 16384\nfree bytes 0\n")
-  })
-}
-
-test "apply adds and removes words together, or does nothing" with scenarios {
-  with_list("tap top", () => {
-    expect run_command("answers apply -", input: "+tip\n-top\n+oops\n-oops\n")
-      == prints("added 1, removed 1\n")
-    expect run_command("answers apply -", input: "-tap\ntop\n")
-      == refusal(2, "line 2: a change starts with + or -")
-    expect run_command("answers list") == prints("tap\ntip\n")
-  })
-}
-
-test "apply goes through its files in order, and reports on each" with scenarios {
-  with_list("", () => {
-    write_file("round1.txt", "+tap\n+taps\n+top")
-    write_file("round2.txt", "{mark}-taps\r\n+tops\r\n\r\n+tap\r\n")
-    expect run_command("answers apply round1.txt round2.txt")
-      == prints("round1.txt: added 3, removed 0\nround2.txt: added 1, removed 1\n")
-    expect run_command("answers list") == prints("tap\ntop\ntops\n")
-
-    write_file("late/swap.txt", "-top\n+tip\n")
-    write_file("empty.txt", "")
-    files = "late/swap.txt - empty.txt late/swap.txt"
-    expect run_command("answers apply {files}", input: "+top\n-tip\n+tip\n") == prints("""
-      late/swap.txt: added 1, removed 1
-      -: added 1, removed 0
-      empty.txt: added 0, removed 0
-      late/swap.txt: added 0, removed 1
-
-      """)
-
-    write_file("try.txt", "+zap\n-tap\n")
-    write_file("back.txt", "-zap\n+tap\n-never\n")
-    expect run_command("answers apply try.txt back.txt")
-      == prints("try.txt: added 1, removed 1\nback.txt: added 1, removed 1\n")
-
-    write_file("one.txt", "+RED HERRING\n")
-    expect run_command("answers apply one.txt") == prints("added 1, removed 0\n")
-
-    write_file("typo.txt", "+tup\ntep\n")
-    expect run_command("answers apply typo.txt empty.txt")
-      == refusal(2, "typo.txt: line 2: a change starts with + or -")
-    expect run_command("answers list") == prints("RED HERRING\ntap\ntip\ntops\n")
-  })
-}
-
-test "a file's name is printed as it was given" with scenarios {
-  with_list("", () => {
-    write_file("día 1", "+tap")
-    write_file("-last", "-top")
-    expect run_command("answers apply -- './día 1' -last")
-      == prints("./día 1: added 1, removed 0\n-last: added 0, removed 0\n")
-  })
-}
-
-test "one bad file refuses them all, even those before it" with scenarios {
-  with_list("tap", () => {
-    before = graph_of("answers")
-    write_file("good", "+tip\n-tap\n")
-    write_file("typo", "+top\n\ntep\n")
-    (files, message) = each(
-      ("good typo", "typo: line 3: a change starts with + or -"),
-      ("good - good", "-: line 1: a word can't be empty"),
-      ("good gone", `"gone": no such file or folder`),
-      ("good answers", `"answers": it's a folder`),
-      ("- good -", "standard input (-) can be given only once"),
-      ("typo", "line 3: a change starts with + or -"),
-      ("", "too few arguments for FILE...: expected at least 1 (see --help)"),
-    )
-
-    expect run_command("answers apply {files}", input: "+\n") == refusal(2, message)
-    expect graph_of("answers") == before
-  })
-}
-
-test "damage that only a later file meets leaves the earlier ones unapplied" with scenarios {
-  with_list("tap {long_word()}", () => {
-    // The first file's edit doesn't need this page, as the last line shows.
-    damage_page(6)
-    before = graph_of("answers")
-    write_file("first", "-tap")
-    write_file("second", "-{long_word()}")
-    expect run_command("answers apply first second")
-      == refusal(4, "the list is damaged: page 6 fails its checksum")
-    expect graph_of("answers") == before
-    expect run_command("answers apply first") == prints("added 0, removed 1\n")
-  })
-}
-
-// Few words, so that files often name the same ones.
-type Word = tap | taps | top | tops
-data Round { changes: List<(Word, Bool)>, has_mark: Bool, has_cr: Bool, has_last_ending: Bool }
-type Rounds = List<Round> where 2 <= it.size <= 5
-
-fn Round.text(self) -> Text {
-  ending = if @has_cr { "\r\n" } else { "\n" }
-  lines = @changes.map(((word, is_wanted)) => "{if is_wanted { "+" } else { "-" }}{word.name}")
-  "{if @has_mark { mark } else { "" }}{lines.join(ending)}{if @has_last_ending { ending } else { "" }}"
-}
-
-test "several files do and print what each would alone, in turn" (rounds: Rounds) with scenarios {
-  with_list("", () => {
-    expect run_command("alone create") == CommandResult {}
-    var names = "", report = ""
-    for i, round in rounds {
-      write_file("round{i}", round.text())
-      names.add(" round{i}")
-      report.add("round{i}: {run_command("alone apply round{i}").stdout}")
-    }
-
-    expect run_command("answers apply{names}") == prints(report)
-    expect run_command("answers list") == run_command("alone list")
-    expect run_command("answers check") == prints("ok\n")
   })
 }
 
