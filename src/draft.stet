@@ -209,7 +209,7 @@ fn open(edit pager: Pager, reference: StateId?) -> State {
     for at, step in opened.steps {
       invariant pager.follows(dropped)
       invariant if pager.is_faithful and is_valid {
-        is_recounted(dropped, pager, opened.steps[..at], 1)
+        are_targets_recounted(dropped, pager, opened.steps[..at], 1)
       }
 
       stored.add_reference(edit pager, step.target)
@@ -249,7 +249,7 @@ fn close(edit pager: Pager, opened: State) -> StateId? {
     for at, step in opened.steps {
       invariant pager.follows(merged)
       invariant if pager.is_faithful and is_valid {
-        is_recounted(merged, pager, opened.steps[..at], -1)
+        are_targets_recounted(merged, pager, opened.steps[..at], -1)
       }
 
       stored.drop_reference(edit pager, step.target)
@@ -268,7 +268,7 @@ spec fn state_for(pager: Pager, reference: StateId?) -> State {
 }
 
 // Each of these steps' targets has gained or lost a reference.
-spec fn is_recounted(before: Pager, after: Pager, steps: [Step], change: Int) -> Bool {
+spec fn are_targets_recounted(before: Pager, after: Pager, steps: [Step], change: Int) -> Bool {
   stored.is_sound(after) and after.picture == before.picture and every id: StateId {
     count = steps.count(step => step.target == id)
     after.heap.references[id]

@@ -20,13 +20,13 @@ pub const links_per_page = usable_size / 4
 const states_per_bucket = 2
 
 // The slots and the chains are as the proofs' picture has them.
-pub spec fn is_intact(pager: Pager) -> Bool {
+pub spec fn has_sound_chains(pager: Pager) -> Bool {
   slots.are_sound(pager) and is_table(pager.cells(), pager.heap, pager.chains)
 }
 
 // And each state is in the chain where `find` looks for it.
 pub spec fn is_sound(pager: Pager) -> Bool {
-  is_intact(pager) and every id: StateId { is_in_place(pager, id) }
+  has_sound_chains(pager) and every id: StateId { is_in_place(pager, id) }
 }
 
 spec fn is_in_place(pager: Pager, id: StateId) -> Bool {
@@ -43,13 +43,13 @@ spec fn home(encoded: [u8], bucket_count: Int) -> Int {
 }
 
 // No state has changed, and nor has the root.
-pub spec fn keeps_states(before: Pager, after: Pager) -> Bool {
+pub spec fn keeps_states_and_root(before: Pager, after: Pager) -> Bool {
   after.heap.contents == before.heap.contents
     and after.heap.references == before.heap.references
     and layout.total(after.cells(), :root) == layout.total(before.cells(), :root)
 }
 
-spec fn only_reads(before: Pager, after: Pager) -> Bool {
+spec fn keeps_cells(before: Pager, after: Pager) -> Bool {
   after.cells() == before.cells() and after.follows(before)
 }
 
@@ -66,7 +66,7 @@ pub fn create(edit pager: Pager, expected_states: Size = 0) {
   pager.heap = proof_only(Heap.empty())
   pager.chains = proof_only(Chains.empty())
   for _ in 0..max(expected_states.ceil_div(states_per_bucket), 1) {
-    invariant if pager.is_faithful and was_blank { is_intact(pager) and is_empty(pager) }
+    invariant if pager.is_faithful and was_blank { has_sound_chains(pager) and is_empty(pager) }
 
     _ = add_bucket(edit pager)
   }
@@ -90,7 +90,7 @@ fn highest_bit(n: Size) -> Size {
 }
 
 fn bucket_count(edit pager: Pager) -> Size {
-  claim only_reads(old pager, pager)
+  claim keeps_cells(old pager, pager)
   claim if succeeds and pager.is_faithful { result == buckets(pager) and result > 0 }
 
   count = layout.get(edit pager, :bucket_count)
@@ -106,7 +106,7 @@ fn page_linked_at(edit pager: Pager, link: Size) -> Size {
 
 // Returns the address of the link to the page of buckets with this index.
 fn bucket_page_link(edit pager: Pager, index: Size) -> Size {
-  claim only_reads(old pager, pager)
+  claim keeps_cells(old pager, pager)
   claim if succeeds
       and pager.is_faithful
       and has_pages(pager.cells(), pager.heap, pager.chains.directories, pager.chains.pages) {
@@ -120,8 +120,8 @@ fn bucket_page_link(edit pager: Pager, index: Size) -> Size {
 
 // Returns the address of the link to the bucket's first state.
 fn bucket_link(edit pager: Pager, bucket: Size) -> Size {
-  claim only_reads(old pager, pager)
-  claim if succeeds and is_intact(pager) and bucket < buckets(pager) {
+  claim keeps_cells(old pager, pager)
+  claim if succeeds and has_sound_chains(pager) and bucket < buckets(pager) {
     result == 4 * cell_in(pager.chains.pages, bucket)
   }
 
@@ -131,8 +131,8 @@ fn bucket_link(edit pager: Pager, bucket: Size) -> Size {
 
 fn chain_for(edit pager: Pager, encoded: [u8]) -> Size {
   spec bucket_number = home(encoded, buckets(old pager))
-  claim only_reads(old pager, pager)
-  claim if succeeds and is_intact(pager) and is_encoded(encoded) {
+  claim keeps_cells(old pager, pager)
+  claim if succeeds and has_sound_chains(pager) and is_encoded(encoded) {
     0 <= bucket_number < buckets(pager) and result == 4 * cell_in(pager.chains.pages, bucket_number)
   }
 
@@ -143,7 +143,7 @@ fn chain_for(edit pager: Pager, encoded: [u8]) -> Size {
 // Returns the address of the link that leads to the state with these bytes.
 fn link_to(edit pager: Pager, encoded: [u8]) -> Size? {
   spec bucket = home(encoded, buckets(old pager))
-  claim only_reads(old pager, pager)
+  claim keeps_cells(old pager, pager)
   claim if succeeds and is_sound(pager) and is_encoded(encoded) {
     match result {
       some(link) => link % 4 == 0
@@ -190,7 +190,7 @@ pub spec fn lists(pager: Pager, id: StateId, encoded: [u8]) -> Bool {
 }
 
 pub fn find(edit pager: Pager, encoded: [u8]) -> StateId? {
-  claim only_reads(old pager, pager)
+  claim keeps_cells(old pager, pager)
 
   // It finds a state only if that has exactly these bytes, and never misses one that does.
   claim if succeeds and is_sound(pager) and is_encoded(encoded) {
@@ -215,7 +215,7 @@ pub fn insert(edit pager: Pager, id: StateId, encoded: [u8]) {
   claim pager.follows(old pager)
   claim if succeeds and pager.is_faithful and is_valid {
     is_sound(pager)
-      and keeps_states(old pager, pager)
+      and keeps_states_and_root(old pager, pager)
       and every other: StateId { pager.chains.has(other) == (was.has(other) or other == id) }
   }
 
@@ -230,7 +230,7 @@ pub fn remove(edit pager: Pager, id: StateId, encoded: [u8]) {
   claim pager.follows(old pager)
   claim if succeeds and pager.is_faithful and is_valid {
     is_sound(pager)
-      and keeps_states(old pager, pager)
+      and keeps_states_and_root(old pager, pager)
       and pager.chains == (old pager).chains.without(id)
   }
 
@@ -258,14 +258,14 @@ pub fn missing(id: StateId) -> Damaged { Damaged { problem: "the lookup table la
 
 fn push(edit pager: Pager, id: StateId, encoded: [u8]) {
   spec bucket = home(encoded, buckets(old pager))
-  spec is_valid = is_intact(old pager)
+  spec is_valid = has_sound_chains(old pager)
     and is_encoded(encoded)
     and (old pager).heap.is_live(id)
     and not (old pager).chains.has(id)
   claim pager.follows(old pager)
   claim if succeeds and pager.is_faithful and is_valid {
-    is_intact(pager)
-      and keeps_states(old pager, pager)
+    has_sound_chains(pager)
+      and keeps_states_and_root(old pager, pager)
       and buckets(pager) == buckets(old pager)
       and pager.chains == (old pager).chains.with_first(id, bucket)
   }
@@ -284,8 +284,8 @@ fn push(edit pager: Pager, id: StateId, encoded: [u8]) {
 // Returns the new bucket's number. It's empty, so some states may then be in the wrong chain.
 fn add_bucket(edit pager: Pager) -> Size {
   claim pager.follows(old pager)
-  claim if succeeds and pager.is_faithful and is_intact(old pager) {
-    is_intact(pager)
+  claim if succeeds and pager.is_faithful and has_sound_chains(old pager) {
+    has_sound_chains(pager)
       and keeps_entries(old pager, pager)
       and result == buckets(old pager)
       and buckets(pager) == result + 1
@@ -300,7 +300,7 @@ fn add_bucket(edit pager: Pager) -> Size {
 
   spec before = pager
   layout.set(edit pager, :bucket_count, bucket + 1)
-  proof if pager.is_faithful and is_intact(old pager) {
+  proof if pager.is_faithful and has_sound_chains(old pager) {
     chains.counting(before.cells(), pager.heap, pager.chains, pager.cells())
     heap.slots_stay(before.cells(), pager.heap, pager.cells(), pager.heap)
   }
@@ -314,7 +314,7 @@ spec fn is_growing(pager: Pager) -> Bool {
 }
 
 spec fn keeps_entries(before: Pager, after: Pager) -> Bool {
-  keeps_states(before, after) and after.chains.entries == before.chains.entries
+  keeps_states_and_root(before, after) and after.chains.entries == before.chains.entries
 }
 
 fn add_directory(edit pager: Pager, index: Size) {
@@ -370,7 +370,7 @@ fn split(edit pager: Pager) {
   claim pager.follows(old pager)
   claim if succeeds and pager.is_faithful and is_sound(old pager) {
     is_sound(pager)
-      and keeps_states(old pager, pager)
+      and keeps_states_and_root(old pager, pager)
       and every id: StateId { pager.chains.has(id) == was.has(id) }
   }
 
@@ -389,7 +389,7 @@ fn split(edit pager: Pager) {
   for at, id in ids {
     invariant pager.follows(emptied)
     invariant if pager.is_faithful and is_sound(old pager) {
-      is_sound(pager) and keeps_states(old pager, pager) and every other: StateId {
+      is_sound(pager) and keeps_states_and_root(old pager, pager) and every other: StateId {
         pager.chains.has(other) == (was.has(other) and not ids[at..].has(other))
       }
     }
@@ -405,7 +405,7 @@ fn put_back(edit pager: Pager, id: StateId) {
   claim pager.follows(old pager)
   claim if succeeds and pager.is_faithful and is_valid {
     is_sound(pager)
-      and keeps_states(old pager, pager)
+      and keeps_states_and_root(old pager, pager)
       and every other: StateId { pager.chains.has(other) == (was.has(other) or other == id) }
   }
 
@@ -416,11 +416,11 @@ fn put_back(edit pager: Pager, id: StateId) {
 // Empties a bucket, and returns the states that it had.
 fn take_chain(edit pager: Pager, bucket: Size) -> List<StateId> {
   spec was = (old pager).chains
-  spec is_valid = is_intact(old pager) and bucket < buckets(old pager)
+  spec is_valid = has_sound_chains(old pager) and bucket < buckets(old pager)
   claim pager.follows(old pager)
   claim if succeeds and pager.is_faithful and is_valid {
-    is_intact(pager)
-      and keeps_states(old pager, pager)
+    has_sound_chains(pager)
+      and keeps_states_and_root(old pager, pager)
       and buckets(pager) == buckets(old pager)
       and pager.chains == was.without_bucket(bucket)
       and was.is_chain(result, bucket)
@@ -440,15 +440,15 @@ fn take_chain(edit pager: Pager, bucket: Size) -> List<StateId> {
 }
 
 fn states_in(edit pager: Pager, bucket: Size) -> List<StateId> {
-  claim only_reads(old pager, pager)
-  claim if succeeds and is_intact(pager) and bucket < buckets(pager) {
+  claim keeps_cells(old pager, pager)
+  claim if succeeds and has_sound_chains(pager) and bucket < buckets(pager) {
     pager.chains.is_chain(result, bucket)
   }
 
   var ids = List<StateId>(), link = bucket_link(edit pager, bucket)
   spec var rank = pager.chains.pushed.size + 0
   for _ in 0..=layout.get(edit pager, :state_count) {
-    invariant if is_intact(pager) and bucket < buckets(pager) {
+    invariant if has_sound_chains(pager) and bucket < buckets(pager) {
       link % 4 == 0
         and pager.chains.is_link(link / 4, bucket, rank)
         and is_distinct(ids)

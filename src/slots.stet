@@ -84,7 +84,7 @@ fn set_references(edit pager: Pager, id: StateId, count: u32) {
       and pager.is_faithful
       and are_sound(old pager)
       and (old pager).heap.is_live(id) {
-    is_recounted(old pager, pager, id, count)
+    is_count_set(old pager, pager, id, count)
   }
 
   spec before = pager
@@ -96,7 +96,8 @@ fn set_references(edit pager: Pager, id: StateId, count: u32) {
   }
 }
 
-pub spec fn is_recounted(before: Pager, after: Pager, id: StateId, count: Int) -> Bool {
+// Only this state's reference count has changed, and it's now `count`.
+pub spec fn is_count_set(before: Pager, after: Pager, id: StateId, count: Int) -> Bool {
   are_sound(after)
     and 0 < count <= u32.max_value()
     and keeps_table(before.cells(), before.heap, after.cells(), after.heap, 0)
@@ -164,7 +165,7 @@ pub spec fn is_stored(before: Pager, after: Pager, id: StateId, encoded: [u8], c
 }
 
 // No state has changed, and nor has the lookup table.
-spec fn keeps_states(before: Pager, after: Pager) -> Bool {
+spec fn keeps_states_and_table(before: Pager, after: Pager) -> Bool {
   are_sound(after)
     and keeps_table(before.cells(), before.heap, after.cells(), after.heap, 0)
     and after.heap.contents == before.heap.contents
@@ -179,7 +180,8 @@ spec fn is_free(pager: Pager, id: StateId, step_count: Int) -> Bool {
 fn reuse(edit pager: Pager, step_count: Size) -> StateId? {
   claim pager.follows(old pager)
   claim if succeeds and goes_on(old pager, pager) {
-    keeps_states(old pager, pager) and (result is not some(id) or is_free(pager, id, step_count))
+    keeps_states_and_table(old pager, pager)
+      and (result is not some(id) or is_free(pager, id, step_count))
   }
 
   list = layout.free_list_link(step_count)
@@ -199,7 +201,7 @@ fn fresh_slot(edit pager: Pager, step_count: Size) -> StateId {
   require step_count <= state.max_steps
   claim pager.follows(old pager)
   claim if succeeds and goes_on(old pager, pager) {
-    keeps_states(old pager, pager) and is_free(pager, result, step_count)
+    keeps_states_and_table(old pager, pager) and is_free(pager, result, step_count)
   }
 
   size = size_for(step_count)
@@ -242,7 +244,7 @@ pub fn free(edit pager: Pager, id: StateId, step_count: Size) {
 fn adjust(edit pager: Pager, field: layout.Field, change: Int) {
   require field is :state_count | :used_bytes | :free_bytes
   claim pager.follows(old pager)
-  claim if succeeds and goes_on(old pager, pager) { keeps_states(old pager, pager) }
+  claim if succeeds and goes_on(old pager, pager) { keeps_states_and_table(old pager, pager) }
 
   layout.adjust(edit pager, field, change)
   proof if goes_on(old pager, pager) {

@@ -126,7 +126,7 @@ pub fn references(edit pager: Pager, id: StateId) -> u32 {
 pub fn add_reference(edit pager: Pager, id: StateId) {
   claim pager.follows(old pager)
   claim if succeeds and goes_on(old pager, pager) and is_live((old pager).states(), id) {
-    is_recounted(old pager, pager, id, 1)
+    is_count_changed(old pager, pager, id, 1)
   }
 
   slots.add_reference(edit pager, id)
@@ -139,7 +139,7 @@ pub fn add_reference(edit pager: Pager, id: StateId) {
 pub fn drop_reference(edit pager: Pager, id: StateId) {
   claim pager.follows(old pager)
   claim if succeeds and goes_on(old pager, pager) and is_live((old pager).states(), id) {
-    is_recounted(old pager, pager, id, -1)
+    is_count_changed(old pager, pager, id, -1)
   }
 
   slots.drop_reference(edit pager, id)
@@ -148,7 +148,8 @@ pub fn drop_reference(edit pager: Pager, id: StateId) {
   }
 }
 
-pub spec fn is_recounted(before: Pager, after: Pager, id: StateId, change: Int) -> Bool {
+// Only this state's reference count has changed, by this much.
+pub spec fn is_count_changed(before: Pager, after: Pager, id: StateId, change: Int) -> Bool {
   count = before.heap.references[id] + change
   0 < count <= u32.max_value()
     and becomes(before, after, before.picture, before.heap.references.with_item_at(id, u32(count)))
@@ -238,7 +239,7 @@ pub fn set_total(edit pager: Pager, field: layout.Field, value: Size) {
 
 proof fn recounting(before: Pager, after: Pager, id: StateId) {
   require is_sound(before), is_live(before.states(), id)
-  require slots.is_recounted(before, after, id, after.heap.references[id])
+  require slots.is_count_set(before, after, id, after.heap.references[id])
   require after.chains == before.chains, after.picture == before.picture
   claim is_sound(after) and root_id(after) == root_id(before)
 
