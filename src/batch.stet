@@ -1,4 +1,5 @@
-// The changes that one command asks for.
+// Changes that are made and counted together: those of an `add`, a `remove` or one file of an
+// `apply`.
 part of graph
 
 // Asks for a word to be in the list, or not to be.

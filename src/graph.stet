@@ -2,7 +2,7 @@
 //
 // Between edits, every stored state accepts some ending, can be reached from the root and is in the
 // lookup table, and no two have the same contents. Together these mean that no two are equivalent.
-part proofs/batch, proofs/graph, batch, draft, rounds
+part proofs/batch, proofs/graph, batch, draft, batches_in_order
 
 import ./automaton {
   Ending, accepts, agree, incoming, is_live, leads_to_live_states, state_accepts,

@@ -446,7 +446,7 @@ fn states_in(edit pager: Pager, bucket: Size) -> List<StateId> {
   }
 
   var ids = List<StateId>(), link = bucket_link(edit pager, bucket)
-  spec var rank = pager.chains.pushed.size + 0
+  spec var rank: Int = pager.chains.pushed.size
   for _ in 0..=layout.get(edit pager, :state_count) {
     invariant if has_sound_chains(pager) and bucket < buckets(pager) {
       link % 4 == 0

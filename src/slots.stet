@@ -48,10 +48,7 @@ pub fn load_encoded(edit pager: Pager, id: StateId) -> List<u8> {
     result == pager.heap.contents[id]
   }
 
-  loaded = load(edit pager, id)
-  encoded = loaded.encode()
-
-  encoded
+  load(edit pager, id).encode()
 }
 
 pub fn holds(edit pager: Pager, id: StateId, encoded: [u8]) -> Bool {

@@ -109,9 +109,7 @@ pub fn load(edit pager: Pager, id: StateId) -> State {
     result == pager.states()[id]
   }
 
-  loaded = slots.load(edit pager, id)
-
-  loaded
+  slots.load(edit pager, id)
 }
 
 pub fn references(edit pager: Pager, id: StateId) -> u32 {
