@@ -308,7 +308,7 @@ fn add_bucket(edit pager: Pager) -> Size {
   bucket
 }
 
-// The table is intact, apart from having more pages than its buckets need.
+// As `has_sound_chains`, but the table may have more pages than its buckets need.
 spec fn is_growing(pager: Pager) -> Bool {
   slots.are_sound(pager) and chains.is_growing(pager.cells(), pager.heap, pager.chains)
 }

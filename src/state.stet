@@ -139,10 +139,3 @@ pub fn decode(bytes: [u8]) -> State? {
 
   State.of(bytes.load_le16(0) % 2 == 1, steps)
 }
-
-// The lookup table merges two states if a stored one starts with the other's bytes. This is why
-// that never merges two different states, and `slots.holds` claims it of the real comparison.
-pub proof fn only_equal_states_match(stored: [u8], a: State, b: State) {
-  require a.steps.size <= max_steps and b.steps.size <= max_steps
-  claim if stored.starts_with(a.encode()) and stored.starts_with(b.encode()) { a == b }
-}
