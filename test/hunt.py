@@ -2,13 +2,12 @@
 """Compares the loose searches of the built program, $PROGRAM, with plain scans of three million
 words and phrases, and their processor time with that of `list`. It runs in an empty folder."""
 import collections
-import os
 import random
 import re
 import resource
-import subprocess
 
-PROGRAM = os.environ["PROGRAM"]
+from helpers import run
+
 rng = random.Random(1)
 
 FOLDING = {code: None for code in [0xA0, 0xA1, 0xBF, *range(0x300, 0x370), *range(0x2010, 0x2028)]}
@@ -41,17 +40,15 @@ def seconds_used():
     return usage.ru_utime + usage.ru_stime
 
 
-def run(*arguments, lines=(), code=0):
+def timed(*arguments, **options):
     """Returns the lines that were printed, and the seconds of processor time that it took."""
-    text = "".join(line + "\n" for line in lines)
     start = seconds_used()
-    done = subprocess.run([PROGRAM, "list", *arguments], input=text.encode(), stdout=subprocess.PIPE)
-    assert done.returncode == code, (arguments, done.returncode)
-    return done.stdout.decode().splitlines(), seconds_used() - start
+    printed = run("answers", *arguments, **options)
+    return printed.splitlines(), seconds_used() - start
 
 
 def expect(expected, *arguments, within, **options):
-    printed, seconds = run(*arguments, **options)
+    printed, seconds = timed(*arguments, **options)
     assert printed == expected, arguments
     assert seconds < within, (arguments, seconds, within)
 
@@ -70,8 +67,8 @@ def search_a_large_list():
         found = by_key.get(key(guess))
         return "\t".join([f"yes {guess}", *found]) if found else f"no {guess}"
 
-    run("add", "--from", "-", lines=words)
-    _, listing = run("list")
+    run("answers", "add", "--from", "-", lines=words)
+    _, listing = timed("list")
     at_once, a_few_lists = listing / 4, listing * 5
 
     expect([answer("redherring")], "has", "--loose", "redherring", within=at_once)
@@ -90,17 +87,19 @@ def search_a_large_list():
     tiles = collections.Counter("retain")
     anagrams = fitting(lambda each: len(each) == 8 and sum((collections.Counter(each) - tiles).values()) == 2)
     expect(anagrams, "rack", "--loose", "--all", "Ré-tain??", within=a_few_lists)
-    assert run("clashes")[0] == ["\t".join(group) for group in by_key.values() if len(group) > 1]
+    clashes = ["\t".join(group) for group in by_key.values() if len(group) > 1]
+    assert run("answers", "clashes").splitlines() == clashes
 
 
 def search_for_long_words():
     long_words = ["AB-字" * 200_000, "ab字" * 200_000]
-    run("add", "--from", "-", lines=long_words)
+    run("answers", "add", "--from", "-", lines=long_words)
     guess = "A b字" * 200_000
-    assert run("has", "--loose", "-f", "-", lines=[guess])[0] == ["\t".join([f"yes {guess}", *long_words])]
-    assert run("fill", "--loose", "ab字ab" + "*a" * 19 + "*字")[0] == long_words
+    answer = "\t".join([f"yes {guess}", *long_words])
+    assert run("answers", "has", "--loose", "-f", "-", lines=[guess]).splitlines() == [answer]
+    assert run("answers", "fill", "--loose", "ab字ab" + "*a" * 19 + "*字").splitlines() == long_words
 
 
-run("create")
+run("answers", "create")
 search_a_large_list()
 search_for_long_words()

@@ -6,10 +6,10 @@ import collections
 import os
 import random
 import re
-import subprocess
 import time
 
-PROGRAM = os.environ["PROGRAM"]
+from helpers import attempt, finish, run, start
+
 LETTERS = "etaoinshrdlcumwfgypbvkjxqzé字"
 ENDINGS = ["", "s", "ed", "ing", "er", "ers", "ly", "ness"]
 rng = random.Random(1)
@@ -20,15 +20,8 @@ def random_words(count):
     return {rng.choice(stems) + rng.choice(ENDINGS) for _ in range(count)}
 
 
-def run(*arguments, lines=()):
-    text = "".join(line + "\n" for line in lines)
-    done = subprocess.run([PROGRAM, "list", *arguments], input=text.encode(), stdout=subprocess.PIPE)
-    assert done.returncode == 0, (arguments, done.returncode)
-    return done.stdout.decode().splitlines()
-
-
 def stat(name):
-    return int(dict(line.rsplit(" ", 1) for line in run("stats"))[name])
+    return int(dict(line.rsplit(" ", 1) for line in run("answers", "stats").splitlines())[name])
 
 
 def fewest_states(words):
@@ -49,25 +42,25 @@ def fewest_states(words):
 
 
 def expect_words(words):
-    assert run("list") == sorted(words)
-    assert run("check") == ["ok"]
+    assert run("answers", "list").splitlines() == sorted(words)
+    assert run("answers", "check").splitlines() == ["ok"]
 
 
 def edit_and_search():
     words = random_words(600_000)
-    assert run("add", "--from", "-", lines=words) == [f"added {len(words)}, removed 0"]
+    assert run("answers", "add", "--from", "-", lines=words).splitlines() == [f"added {len(words)}, removed 0"]
     expect_words(words)
 
     ordered = sorted(words)
-    assert run("fill", "?é??s") == [word for word in ordered if re.fullmatch(".é..s", word)]
+    assert run("answers", "fill", "?é??s").splitlines() == [word for word in ordered if re.fullmatch(".é..s", word)]
     tiles = collections.Counter("retains字")
-    assert run("rack", "retains字??") == [
+    assert run("answers", "rack", "retains字??").splitlines() == [
         word for word in ordered if sum((collections.Counter(word) - tiles).values()) <= 2
     ]
 
     full_size = stat("file bytes")
     gone = set(rng.sample(ordered, len(words) * 4 // 5))
-    run("remove", "--from", "-", lines=gone)
+    run("answers", "remove", "--from", "-", lines=gone)
     words -= gone
     expect_words(words)
     assert stat("states") == fewest_states(words)
@@ -77,10 +70,10 @@ def edit_and_search():
 
 def edit_from_a_search(words):
     """Edits the list while a search's output is half read, as `list | xargs ... remove` does."""
-    with subprocess.Popen([PROGRAM, "list", "list"], stdout=subprocess.PIPE, encoding="utf-8") as search:
-        first = search.stdout.readline().rstrip("\n")
-        subprocess.run([PROGRAM, "list", "remove", first], stdout=subprocess.DEVNULL, check=True, timeout=30)
-        assert [first] + search.stdout.read().splitlines() == sorted(words)
+    with start("answers", "list") as search:
+        first = search.stdout.readline().decode().rstrip("\n")
+        run("answers", "remove", first, timeout=30)
+        assert [first] + search.stdout.read().decode().splitlines() == sorted(words)
     assert search.returncode == 0
     words = words - {first}
     expect_words(words)
@@ -104,7 +97,7 @@ def apply_many_files(words):
         names.append(name)
         report.append(f"{name}: added {len(added)}, removed {len(removed)}")
 
-    assert run("apply", *names) == report
+    assert run("answers", "apply", *names).splitlines() == report
     expect_words(words)
     assert stat("states") == fewest_states(words)
     assert stat("free bytes") <= stat("file bytes") // 4
@@ -116,22 +109,22 @@ def kill_during_commits(words):
         added = random_words(20_000)
         with open("added", "w", encoding="utf-8") as file:
             file.write("\n".join(added))
-        edit = subprocess.Popen([PROGRAM, "list", "add", "-f", "added"], stdout=subprocess.DEVNULL)
-        while edit.poll() is None and not os.path.exists("list/journal"):
+        edit = start("answers", "add", "-f", "added")
+        while edit.poll() is None and not os.path.exists("answers/journal"):
             pass
         time.sleep(delay)
         edit.kill()
-        edit.wait()
+        finish(edit)
 
         # The edit has happened exactly if its journal is gone.
-        if not os.path.exists("list/journal"):
+        if not os.path.exists("answers/journal"):
             words = words | added
         expect_words(words)
     return words
 
 
 def read_graph():
-    with open("list/graph", "rb") as file:
+    with open("answers/graph", "rb") as file:
         return file.read()
 
 
@@ -140,35 +133,35 @@ def put_back_old_pages(words):
     os.mkdir("mixed")
     for word in sorted(random_words(4) - words):
         before = read_graph()
-        run("add", word)
+        run("answers", "add", word)
         words = words | {word}
         after = read_graph()
-        listing = "".join(each + "\n" for each in sorted(words)).encode()
-        for start in range(0, len(before), 4096):
-            end = start + 4096
-            if before[start:end] == after[start:end]:
+        listing = "".join(each + "\n" for each in sorted(words))
+        for at in range(0, len(before), 4096):
+            end = at + 4096
+            if before[at:end] == after[at:end]:
                 continue
             with open("mixed/graph", "wb") as file:
-                file.write(after[:start] + before[start:end] + after[end:])
-            assert subprocess.run([PROGRAM, "mixed", "check"], capture_output=True).returncode == 4
+                file.write(after[:at] + before[at:end] + after[end:])
+            run("mixed", "check", code=4)
 
             # A command that doesn't need the page may succeed, but only with the right words.
             for _ in ["as it is", "after packing"]:
-                done = subprocess.run([PROGRAM, "mixed", "list"], capture_output=True)
-                assert (done.returncode, done.stdout) in [(0, listing), (4, b"")]
-                subprocess.run([PROGRAM, "mixed", "compact"], capture_output=True)
+                done = attempt("mixed", "list")
+                assert (done.code, done.stdout) in [(0, listing), (4, "")]
+                attempt("mixed", "compact")
     return words
 
 
 def edit_a_long_word(words):
     long_word = "ab字" * 200_000
-    run("add", "--from", "-", lines=[long_word])
+    run("answers", "add", "--from", "-", lines=[long_word])
     expect_words(words | {long_word})
-    run("remove", "--from", "-", lines=words | {long_word})
+    run("answers", "remove", "--from", "-", lines=words | {long_word})
     expect_words([])
     assert stat("file bytes") == 4 * 4096
 
 
-run("create")
+run("answers", "create")
 words = put_back_old_pages(edit_from_a_search(edit_and_search()))
 edit_a_long_word(kill_during_commits(apply_many_files(words)))

@@ -7,16 +7,9 @@ import random
 import signal
 import subprocess
 
-PROGRAM = os.environ["PROGRAM"]
+from helpers import PROGRAM, run, shell
+
 REPLACED = "wordgraph: the list was replaced while this command was using it, so nothing was changed\n"
-
-
-def run(*arguments):
-    return subprocess.run([PROGRAM, *arguments], stdout=subprocess.PIPE, text=True).stdout
-
-
-def shell(command):
-    subprocess.run(["sh", "-ec", command], check=True)
 
 
 def stop_while_saving(start, arguments):
@@ -60,7 +53,7 @@ def swap_during_saves():
                 command.send_signal(signal.SIGCONT)
             stdout, stderr = command.communicate()
             case = (arguments, swap, command.returncode, stdout, stderr)
-            assert run("v1", "has", "old", "precious") == "no old\nyes precious\n", case
+            assert run("v1", "has", "old", "precious", code=1) == "no old\nyes precious\n", case
             assert run("v1", "list") == "precious\n" and run("v1", "check") == "ok\n", case
             assert (command.returncode, stdout, stderr) == (3, "", REPLACED), case
 

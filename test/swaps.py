@@ -11,16 +11,9 @@ import subprocess
 import threading
 import time
 
-PROGRAM = os.environ["PROGRAM"]
+from helpers import PROGRAM, run, shell
+
 rng = random.Random(1)
-
-
-def run(*arguments):
-    return subprocess.run([PROGRAM, *arguments], stdout=subprocess.PIPE, text=True).stdout
-
-
-def shell(command):
-    subprocess.run(["sh", "-ec", command], check=True)
 
 
 def is_locked(folder):
@@ -69,7 +62,7 @@ def swap_lists():
     ]:
         start_again()
         code, stdout, stderr = during_an_edit("current", command)
-        assert run("current", "has", "old", "precious") == "no old\nyes precious\n", command
+        assert run("current", "has", "old", "precious", code=1) == "no old\nyes precious\n", command
         assert (code, stdout) == (3, "") and "replaced" in stderr, (command, code, stdout, stderr)
         assert run("current", "list") == "precious\n" and run("current", "check") == "ok\n", command
         assert old_list is None or run(old_list, "list") == "old\n", command
