@@ -24,6 +24,21 @@ def follow(commands):
     return done.returncode, done.stdout
 
 
+def try_the_examples():
+    """Each command follows a $, and the lines after it are what it prints."""
+    for heading in [
+        "Loading, revising and searching a list",
+        "Finding answers the way a hunt reads them",
+        "Applying several files",
+    ]:
+        _, *examples = re.split(r"(?m)^\$ ", "".join(blocks_under(heading)))
+        assert examples, heading
+        for example in examples:
+            command, output = example.split("\n", 1)
+            code = 1 if re.search(r"(?m)^no ", output) else 0
+            assert follow(command) == (code, output), command
+
+
 def back_up_and_restore():
     back_up, restore = blocks_under("Backing up and restoring")
 
@@ -68,7 +83,7 @@ def rescue_a_stuck_file():
     shell("cmp old/graph large/graph")
 
 
-for scene in [back_up_and_restore, rescue_a_stuck_file]:
+for scene in [try_the_examples, back_up_and_restore, rescue_a_stuck_file]:
     os.mkdir(scene.__name__)
     os.chdir(scene.__name__)
     scene()
