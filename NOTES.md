@@ -9,7 +9,7 @@ None.
 3. After each commit or recovery, no two live states are equivalent.
 4. An edit happens completely or not at all, whenever the program or the power stops. One that was reported as done is never lost, nor undone by another that ran at the same time, however each one named the list.
 5. A stopped edit can still be undone for as long as its graph file is in place.
-6. A command changes only the list that it opened. One that's put in its place is never changed, or left unusable by the swap alone, unless it's copied over the graph file during a save.
+6. A command changes only the list that it opened, and never one that's put in its place. Nor is that one left unusable just by a swap of the graph file during a save, other than by copying over it.
 7. A damaged file is reported, and never read as a different list.
 8. A search finds every word that fits, once, and no other. A loose test or search does so by keys, however a word is cased, spaced or punctuated.
 9. Two words share a line of `clashes` exactly when they have the same key and it isn't empty.
