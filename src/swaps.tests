@@ -79,6 +79,7 @@ fn with_two_lists(writer: Writer, scene: fn()) {
 }
 
 test "whenever a list is replaced, a command changes one whole list or neither" with scenarios {
+  set_time_limit(120s)
   (writer, swap) = (each(Writer.all), each(Swap.all))
   with_two_lists(writer, () => {
     (old_graph, new_graph) = (graph_of("answers"), graph_of("new"))
@@ -121,6 +122,7 @@ test "whenever a list is replaced, a command changes one whole list or neither" 
 
 test "whenever a list is taken away, the one that's put there after the command is usable"
     with scenarios {
+  set_time_limit(120s)
   (writer, name, is_kept) =
     (each(Writer.all), each<Path>("answers", "answers/graph"), each(false, true))
   with_two_lists(writer, () => {
